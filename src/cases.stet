@@ -1,0 +1,95 @@
+// Zoning cases, and a table that finds them by case number or by parcel.
+import sorted
+
+// A case number or a parcel number.
+pub type Id = Int where it >= 0
+
+pub type Status = open | closed
+
+pub data Case { number: Id, parcel: Id, status: Status, title: Text }
+
+pub type Index = number | parcel
+
+// The keys of one index from `low` to `high`, with both ends included.
+pub data Range { index: Index, low: Id, high: Id } where low <= high
+
+pub fn Range.covers(self, case: Case) -> Bool {
+  key = match @index {
+    :number => case.number
+    :parcel => case.parcel
+  }
+
+  @low <= key <= @high
+}
+
+// What a transaction does to one case.
+pub type Write = put(Case) | remove(Id)
+
+pub fn Write.number(self) -> Id {
+  match self {
+    :put(case) => case.number
+    :remove(number) => number
+  }
+}
+
+pub type Cases {
+  by_number: sorted.SortedMap<Int, Case>,
+  by_parcel: sorted.SortedMap<(Int, Int), ()>,  // The keys are (parcel, case number).
+}
+  claim @by_number.is_valid() and @by_parcel.is_valid()
+  claim every number: Int {
+    if @by_number.get(number) is some(case) {
+      case.number == number and @by_parcel.has((case.parcel, number))
+    }
+  }
+  claim every parcel: Int, number: Int {
+    if @by_parcel.has((parcel, number)) {
+      @by_number.get(number) is some(case) and case.parcel == parcel
+    }
+  }
+
+pub fn Cases.new() -> Cases {
+  claim every number: Int { result.get(number) is none }
+
+  Cases { by_number: sorted.SortedMap.new(), by_parcel: sorted.SortedMap.new() }
+}
+
+pub fn Cases.size(self) -> Size { @by_number.size }
+
+pub fn Cases.get(self, number: Int) -> read Case? { @by_number.get(number) }
+
+pub fn Cases.apply(edit self, take write: Write) {
+  claim match old write {
+    :put(case) => @get(case.number) == case
+    :remove(number) => @get(number) is none
+  }
+
+  claim every other: Int {
+    other == (old write).number() or @get(other) == (old self).get(other)
+  }
+
+  if @by_number.remove(write.number()) is some(earlier) {
+    _ = @by_parcel.remove((earlier.parcel, earlier.number))
+  }
+
+  if take write is :put(case) {
+    _ = @by_parcel.put((case.parcel, case.number), ())
+    _ = @by_number.put(case.number, case)
+  }
+}
+
+// Returns the cases in the range, in the order of its index, and then by case number.
+pub fn Cases.search(self, range: Range) -> List<Case> {
+  match range.index {
+    :number => @by_number.iter().at_least(range.low).at_most(range.high).map((_, case) => copy case)
+    :parcel => {
+      entries = @by_parcel.iter().at_least((range.low, 0)).at_most((range.high, Int.max_value()))
+      entries.map((key, _) => copy @get(key.1) else panic("the index only lists stored cases"))
+    }
+  }
+}
+
+// Visits every case by number, without copying the table.
+pub fn Cases.each<E>(self, visit: fn(Case) fails E) {
+  for (_, case) in @by_number.pairs() { visit(case) }
+}
