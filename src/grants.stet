@@ -1,0 +1,125 @@
+// The kinds of lock, when two of them conflict, and who holds which.
+//
+// A lock covers keys and not stored cases, so an empty gap is locked like any other range.
+import ./cases { Id, Range }
+import ./key_set { KeySet }
+
+pub type TransactionId = Int
+
+pub type Kind = read_numbers | write_numbers | read_parcels | write_parcels
+
+// Two transactions may write to the same parcel, as long as nobody else has searched it. If
+// they're writing the same case, their locks on its number keep them apart.
+pub table clash(a: Kind, b: Kind) -> Bool {
+  :write_numbers | :read_numbers or :write_numbers => true
+  :read_numbers  | :write_numbers                  => true
+  :write_parcels | :read_parcels                   => true
+  :read_parcels  | :write_parcels                  => true
+  _              | _                               => false
+}
+
+claim every a: Kind, b: Kind { clash(a, b) == clash(b, a) }
+
+pub data Lock { kind: Kind, low: Id, high: Id } where low <= high
+
+pub fn Lock.to_read(range: Range) -> Lock {
+  kind: Kind = match range.index {
+    :number => :read_numbers
+    :parcel => :read_parcels
+  }
+
+  Lock { kind, low: range.low, high: range.high }
+}
+
+pub fn Lock.on_number(number: Id) -> Lock {
+  Lock { kind: :write_numbers, low: number, high: number }
+}
+
+pub fn Lock.on_parcel(parcel: Id) -> Lock {
+  Lock { kind: :write_parcels, low: parcel, high: parcel }
+}
+
+pub fn Lock.conflicts_with(self, other: Lock) -> Bool {
+  clash(@kind, other.kind) and @low <= other.high and other.low <= @high
+}
+
+pub type Grants { keys: Map<(TransactionId, Kind), KeySet> }
+  // No two transactions ever hold conflicting locks on a key.
+  claim every a: TransactionId, b: TransactionId, first: Kind, second: Kind, key: Int {
+    if @holds(a, first, key) and @holds(b, second, key) and clash(first, second) { a == b }
+  }
+
+pub spec fn Grants.holds(self, owner: TransactionId, kind: Kind, key: Int) -> Bool {
+  @keys.get((owner, kind)) is some(keys) and keys.has(key)
+}
+
+pub spec fn Grants.is_in_way(self, owner: TransactionId, lock: Lock) -> Bool {
+  any kind: Kind {
+    @keys.get((owner, kind)) is some(keys) and obstructs(kind, keys, lock)
+  }
+}
+
+spec fn obstructs(kind: Kind, keys: KeySet, lock: Lock) -> Bool {
+  clash(kind, lock.kind) and any key: Int { lock.low <= key <= lock.high and keys.has(key) }
+}
+
+fn conflicts(kind: Kind, keys: KeySet, lock: Lock) -> Bool {
+  claim result == obstructs(kind, keys, lock)
+
+  clash(kind, lock.kind) and keys.first_between(lock.low, lock.high) is not none
+}
+
+pub fn Grants.new() -> Grants {
+  claim every owner: TransactionId, kind: Kind, key: Int { not result.holds(owner, kind, key) }
+
+  Grants { keys: Map() }
+}
+
+// Returns true if `owner` holds a lock that conflicts with this one.
+pub fn Grants.blocks(self, owner: TransactionId, lock: Lock) -> Bool {
+  claim result == @is_in_way(owner, lock)
+
+  Kind.all.any(kind => @keys.get((owner, kind)) is some(keys) and conflicts(kind, keys, lock))
+}
+
+// Returns the other transactions that hold a conflicting lock. One may be listed twice.
+pub fn Grants.blockers(self, asker: TransactionId, lock: Lock) -> List<TransactionId> {
+  claim every owner: TransactionId {
+    result.has(owner) == (owner != asker and @is_in_way(owner, lock))
+  }
+
+  var found = List<TransactionId>()
+  for (owner, kind), keys in @keys {
+    invariant every other: TransactionId {
+      found.has(other)
+        == (other != asker and any done: Kind {
+          not _rest.has((other, done))
+            and @keys.get((other, done)) is some(held)
+            and obstructs(done, held, lock)
+        })
+    }
+
+    if owner != asker and conflicts(kind, keys, lock) { found.push(owner) }
+  }
+
+  found
+}
+
+pub fn Grants.grant(edit self, asker: TransactionId, lock: Lock) {
+  proved require every owner: TransactionId { owner == asker or not @is_in_way(owner, lock) }
+  claim every owner: TransactionId, kind: Kind, key: Int {
+    @holds(owner, kind, key)
+      == ((old self).holds(owner, kind, key)
+        or (owner == asker and kind == lock.kind and lock.low <= key <= lock.high))
+  }
+
+  @keys.get_or_insert((asker, lock.kind), KeySet.new()).add(lock.low, lock.high)
+}
+
+pub fn Grants.release_all(edit self, ended: TransactionId) {
+  claim every owner: TransactionId, kind: Kind, key: Int {
+    @holds(owner, kind, key) == (owner != ended and (old self).holds(owner, kind, key))
+  }
+
+  for kind in Kind.all { _ = @keys.swap_remove((ended, kind)) }
+}
