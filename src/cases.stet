@@ -10,17 +10,17 @@ pub data Case { number: Id, parcel: Id, status: Status, title: Text }
 
 pub type Index = number | parcel
 
+pub fn Case.key(self, index: Index) -> Id {
+  match index {
+    :number => @number
+    :parcel => @parcel
+  }
+}
+
 // The keys of one index from `low` to `high`, with both ends included.
 pub data Range { index: Index, low: Id, high: Id } where low <= high
 
-pub fn Range.covers(self, case: Case) -> Bool {
-  key = match @index {
-    :number => case.number
-    :parcel => case.parcel
-  }
-
-  @low <= key <= @high
-}
+pub fn Range.covers(self, case: Case) -> Bool { @low <= case.key(@index) <= @high }
 
 // What a transaction does to one case.
 pub type Write = put(Case) | remove(Id)

@@ -1,0 +1,38 @@
+// A transaction's uncommitted writes. They stay here, out of the committed table and off the disk,
+// so there's never anything to undo.
+import ./cases { Case, Cases, Id, Range, Write }
+
+pub type Draft {
+  touched: Set<Id>,  // Those that aren't in `cases` were deleted.
+  cases: Cases,
+}
+
+pub fn Draft.new() -> Draft { Draft { touched: Set(), cases: Cases.new() } }
+
+pub fn Draft.apply(edit self, take write: Write) {
+  @touched.add(write.number())
+  @cases.apply(write)
+}
+
+// Returns a case as this transaction sees it.
+pub fn Draft.get(self, committed: Cases, number: Id) -> Case? {
+  if @touched.has(number) { copy @cases.get(number) } else { copy committed.get(number) }
+}
+
+// Like `Cases.search`, as this transaction sees it.
+pub fn Draft.search(self, committed: Cases, range: Range) -> List<Case> {
+  var found = committed.search(range)
+  if @touched.is_empty() { return found }
+
+  found.retain(case => not @touched.has(case.number))
+  found.append(@cases.search(range))
+  found.sort_by(case => (case.key(range.index), case.number))
+  found
+}
+
+// Returns the last write to each case.
+pub fn Draft.writes(self) -> List<Write> {
+  @touched.map(number => {
+    if @cases.get(number) is some(case) { Write.put(case) } else { Write.remove(number) }
+  })
+}
