@@ -1,0 +1,103 @@
+// The files in a database's folder: the log, and a seal that says where it ended when it was last
+// closed.
+//
+// A log that matches its seal was synced to its last byte, so it's safe to add to. Any other log
+// may end in a commit that's torn, or that reads back but isn't on the disk. Recovery replaces such
+// a log with a snapshot, atomically, so a crash during recovery leaves the same job to do again.
+import bytes { Bytes }
+import io
+import ./cases { Cases, Write }
+import ./log_format { Damage, Extent }
+
+data Seal { log_id: u64, end: Size }
+
+Seal is Bytes { is_saved = true }
+
+pub type OpenError = in_use | no_database | log_missing | damaged(Damage)
+
+// After any failure, drop the journal and open it again, since its files may be ahead of it.
+pub program_only unique type Journal {
+  folder: Path,
+  lock: io.Lock,
+  log: io.Appender,
+  extent: Extent,
+  seal: Seal?,
+}
+
+fn log_path(folder: Path) -> Path { "{folder}/cases.log" }
+
+fn seal_path(folder: Path) -> Path { "{folder}/cases.seal" }
+
+fn read_if_present(path: Path) -> List<u8>? {
+  some(io.read(path)) catch io.Error { reason: :missing, .. } { none }
+}
+
+// Locks the folder against other processes, recovers if need be, and returns the committed cases.
+pub fn open(folder: Path, may_create: Bool) -> (Journal, Cases) {
+  if may_create { io.make_folders(folder) }
+  lock = io.lock("{folder}/", 0s) catch e {
+    if e.reason is :busy { fail OpenError.in_use }
+    if e.reason is :missing { fail OpenError.no_database }
+    fail e
+  }
+
+  // An unreadable seal vouches for nothing, so the log is recovered as if there were none.
+  seal = if read_if_present(seal_path(folder)) is some(saved) {
+    bytes.try_decode<Seal>(saved)
+  } else {
+    none
+  }
+
+  (cases, extent) = if read_if_present(log_path(folder)) is some(saved) {
+    recover(folder, saved, seal)
+  } else {
+    if seal is not none { fail OpenError.log_missing }
+    if not may_create { fail OpenError.no_database }
+
+    // An earlier run may have made the folder and died before it was synced.
+    io.sync_parent(folder)
+    (Cases.new(), start_log(folder, Cases.new()))
+  }
+
+  (Journal { folder, lock, log: io.open_appender(log_path(folder)), extent, seal }, cases)
+}
+
+fn recover(folder: Path, saved: [u8], seal: Seal?) -> (Cases, Extent) {
+  log_format.Replayed { cases, extent } = log_format.replay(saved) catch e {
+    fail OpenError.damaged(e)
+  }
+
+  if seal is some(last) and last.log_id == extent.id {
+    if extent.end < last.end { fail OpenError.damaged(:at_byte(extent.end)) }
+    if saved.size == last.end { return (cases, extent) }
+  }
+
+  fresh = start_log(folder, cases)
+  (cases, fresh)
+}
+
+// Replaces the log with one that holds just these cases.
+fn start_log(folder: Path, cases: Cases) -> Extent {
+  id = Random.bytes(8).le64(0) else panic("8 bytes make a u64")
+  log = log_format.snapshot(id, cases)
+  io.save(log_path(folder), log)
+  Extent { id, snapshot_end: log.size, end: log.size }
+}
+
+// Returns once the writes will survive a power cut. If it fails, all or none of them were saved.
+pub fn Journal.append(edit self, writes: [Write]) {
+  claim if succeeds { io.Appender.add returned _ }
+  claim if succeeds {
+    after io.Appender.add(_, _) returned _ { io.Appender.sync returned _ }
+  }
+
+  @log.add(log_format.frame(@extent.id, @extent.end, copy writes))
+  @log.sync()
+  @extent.end = @log.size
+}
+
+// Seals the log, which saves the next run from recovering it.
+pub fn Journal.close(take self) {
+  seal = Seal { log_id: @extent.id, end: @extent.end }
+  if @seal != seal { io.save(seal_path(@folder), bytes.encode(seal)) }
+}

@@ -1,0 +1,89 @@
+import system { FakeDisk }
+import ./cases { Case, Id, Range }
+
+with Fs, Disk, FileInfo, FileControl = FakeDisk.new()
+
+fn put(number: Id) -> Write { :put(Case { number, parcel: 9, status: :open, title: "" }) }
+
+// Opens the database, makes these commits, and closes it.
+fn commit_all(commits: List<List<Write>>) {
+  var (journal, _) = open("db", may_create: true)
+  for writes in commits { journal.append(writes) }
+  journal.close()
+}
+
+fn stored_numbers() -> List<Int> {
+  (journal, cases) = open("db", may_create: true)
+  journal.close()
+  cases.search(Range { index: :number, low: 0, high: 99 }).map(case => Int(case.number))
+}
+
+test "commits are there in the next run, which adds to the same log" {
+  commit_all([[put(1), put(2)]])
+  first = io.read("db/cases.log")
+  commit_all([[:remove(1)], [put(3)]])
+  expect stored_numbers() == [2, 3]
+  expect io.read("db/cases.log").starts_with(first)
+}
+
+test "a database is only created when that's asked for" {
+  expect open("db", may_create: false) fails OpenError.no_database
+  io.make_folders("db")
+  expect open("db", may_create: false) fails OpenError.no_database
+  expect io.list_names("db").is_empty()
+}
+
+test "only one journal is open at a time" {
+  (journal, _) = open("db", may_create: true)
+  expect open("db", may_create: true) fails OpenError.in_use
+  journal.close()
+}
+
+test "a sealed log that has lost its end, or is gone, is refused and left alone" {
+  commit_all([[put(1)]])
+  _ = Fs.files["db/cases.log"].pop()
+  cut = io.read("db/cases.log")
+  expect open("db", may_create: true) fails OpenError.damaged(_)
+  expect io.read("db/cases.log") == cut
+
+  io.remove("db/cases.log")
+  expect open("db", may_create: true) fails OpenError.log_missing
+}
+
+test "power cuts during commits, and again during recovery, lose no acknowledged commit" {
+  commit_all([[put(1)]])
+  Disk.garbles_torn_writes = true
+  Disk.power_loss_after = each(0..10)
+  var acknowledged = 0
+  {
+    var (journal, _) = open("db", may_create: false)
+    journal.append([put(2), put(3)])
+    acknowledged = 1
+    journal.append([:remove(1), put(4)])
+    acknowledged = 2
+    journal.close()
+  } catch _ {}
+
+  seed = each(0..6)
+  Disk.restart(seed)
+  Disk.power_loss_after = each(0..12)
+  _ = stored_numbers() catch _ { [] }
+  Disk.restart(seed + 1)
+
+  states: List<List<Int>> = [[1], [1, 2, 3], [2, 3, 4]]
+  expect states[acknowledged..].first_items(2).has(stored_numbers())
+}
+
+test "nothing is built on a commit whose sync failed" {
+  commit_all([[put(1)]])
+  Disk.failing_syncs = 1
+
+  // Cutting the commit off may fail too, and then it still reads back.
+  if each(false, true) { Disk.resize.answer_next(:failed(:other)) }
+  expect commit_all([[put(2)]]) fails io.Error { .. }
+
+  commit_all([[put(3)]])
+  seen = stored_numbers()
+  Disk.restart(each(0..6))
+  expect stored_numbers() == seen and (seen == [1, 3] or seen == [1, 2, 3])
+}
