@@ -1,0 +1,149 @@
+// Plays a script's steps against the engine. Each clerk's steps run in order, so while one waits,
+// that clerk's later steps queue behind it and other clerks carry on.
+import sorted
+import ./cases { Case, Cases, Write }
+import ./engine { Blocked, Engine, Outcome }
+import ./grants { TransactionId }
+import ./script { Step }
+
+// What happened to a step. One that waits or is queued is reported again when it runs.
+pub type Event =
+  | began
+  | found(List<Case>)
+  | changed(Outcome)
+  | committed
+  | aborted
+  | waits(List<Text>)
+  | queued
+  | deadlock(Text)
+  | skipped  // Its transaction lost a deadlock earlier.
+
+pub table OrderError | message: Str {
+  already_begun      | "this clerk's last transaction has no commit or abort"
+  not_begun          | "this clerk hasn't begun a transaction"
+}
+
+type Session {
+  id: TransactionId? = none,
+  pending: Deque<Step> = Deque(),  // The first of these is waiting for a lock.
+}
+
+pub type Sessions {
+  pub readonly engine: Engine,
+  sessions: Map<Text, Session>,
+  clerks: sorted.SortedMap<TransactionId, Text>,  // Whose each open transaction is.
+  // Those who are between a begin and its end in the script's text, whatever has run so far.
+  begun: Set<Text>,
+}
+
+pub fn Sessions.new(take committed: Cases) -> Sessions {
+  Sessions {
+    engine: Engine.new(committed),
+    sessions: Map(),
+    clerks: sorted.SortedMap.new(),
+    begun: Set(),
+  }
+}
+
+// Runs or queues the step, and then runs whatever it has unblocked.
+pub fn Sessions.submit<E>(
+  edit self,
+  take step: Step,
+  save: fn([Write]) fails E,
+  report: fn(Step, Event) fails E,
+) {
+  @check_order(step)
+  clerk = copy step.clerk
+  edit session = @sessions.get_or_insert(clerk, Session {})
+  is_waiting = not session.pending.is_empty()
+  if is_waiting { report(step, :queued) }
+  session.pending.push_back(step)
+  if not is_waiting { @run_ready(clerk, save, report) }
+}
+
+// Ends the script, as if the idle clerks went home one by one, oldest transaction first. Those who
+// waited for them carry on, and commit if the script says so.
+pub fn Sessions.finish<E>(edit self, save: fn([Write]) fails E, report: fn(Step, Event) fails E) {
+  while not @clerks.is_empty() {
+    idle = @clerks.pairs().first_where(((_, clerk)) => @sessions[clerk].pending.is_empty())
+    clerk = copy (idle else panic("someone isn't waiting, since waits have no cycle")).1
+    text = "{clerk} (still open at the end of the script)"
+    @sessions[clerk].pending.push_back(Step { clerk, action: :abort, text })
+    @run_ready(clerk, save, report)
+  }
+}
+
+fn Sessions.check_order(edit self, step: Step) {
+  if step.action is :begin {
+    if not @begun.add(step.clerk) { fail OrderError.already_begun }
+  } else if not @begun.has(step.clerk) {
+    fail OrderError.not_begun
+  }
+
+  if step.action is :commit | :abort { _ = @begun.swap_remove(step.clerk) }
+}
+
+// Runs this clerk's pending steps, and then those of each clerk who is woken as a result.
+fn Sessions.run_ready<E>(
+  edit self,
+  first: Str,
+  save: fn([Write]) fails E,
+  report: fn(Step, Event) fails E,
+) {
+  var ready = Deque<Text>()
+  ready.push_back(first)
+  while ready.pop_front() is some(clerk) {
+    while @sessions[clerk].pending.pop_front() is some(step) {
+      (event, woken) = @attempt(step, save)
+      report(step, event)
+      for id in woken { ready.push_back(@clerk_of(id)) }
+      if event is :waits(_) {
+        @sessions[clerk].pending.push_front(step)
+        break
+      }
+    }
+
+    if @sessions[clerk].id is none { _ = @sessions.swap_remove(clerk) }
+  }
+}
+
+// Also returns the transactions that the step has woken.
+fn Sessions.attempt<E>(
+  edit self,
+  step: Step,
+  save: fn([Write]) fails E,
+) -> (Event, List<TransactionId>) {
+  id = @sessions[step.clerk].id else {
+    if step.action is not :begin { return (:skipped, []) }
+    new_id = @engine.begin()
+    @sessions[step.clerk].id = new_id
+    _ = @clerks.put(new_id, step.clerk)
+    return (:began, [])
+  }
+
+  (event, woken): (Event, List<TransactionId>) = {
+    match step.action {
+      :begin => panic("a begin only follows a commit or an abort")
+      :search(range) => (:found(@engine.search(id, range)), [])
+      :change(change) => (:changed(@engine.change(id, change)), [])
+      :commit => (:committed, @engine.commit(id, save))
+      :abort => (:aborted, @engine.end(id))
+    }
+  } catch Blocked(blocked) {
+    match blocked {
+      :waits(others) => (:waits(Set.of(others.sorted()).map(other => @clerk_of(other))), [])
+      :deadlock(rival, freed) => (:deadlock(@clerk_of(rival)), freed)
+    }
+  }
+
+  if event is :committed | :aborted | :deadlock(_) {
+    @sessions[step.clerk].id = none
+    _ = @clerks.remove(id)
+  }
+
+  (event, woken)
+}
+
+fn Sessions.clerk_of(self, id: TransactionId) -> Text {
+  copy @clerks.get(id) else panic("every open transaction has a clerk")
+}
