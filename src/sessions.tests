@@ -1,4 +1,7 @@
-import ./script
+import random
+import ./cases { Id, Range, Status }
+import ./engine { Change }
+import ./script { Action }
 import ./transcript
 
 // Runs a script on an empty database, and returns what the command would print.
@@ -100,4 +103,128 @@ test "a clerk's steps have to be between a begin and its end" {
   expect play("ann read 1") fails OrderError.not_begun
   expect play("ann begin\nann abort\nann commit") fails OrderError.not_begun
   expect play("ann begin\nann begin") fails OrderError.already_begun
+}
+
+// The model: one transaction at a time, on a plain list, with no locks.
+fn run_alone(edit stored: List<Case>, action: Action) -> Event {
+  match action {
+    :begin => :began
+    :commit => :committed
+    :abort => :aborted
+    :search(Range { index: :number, low, high }) =>
+      :found(stored.filter(it => low <= it.number <= high).sorted_by(it => it.number))
+    :search(Range { index: :parcel, low, high }) =>
+      :found(stored.filter(it => low <= it.parcel <= high).sorted_by(it => (it.parcel, it.number)))
+    :change(:add(case)) => {
+      if stored.any(it => it.number == case.number) { return :changed(:already_exists) }
+      stored.push(case)
+      :changed(:done)
+    }
+    :change(:delete(number)) => {
+      at = stored.find_where(it => it.number == number) else return :changed(:no_such_case)
+      _ = stored.remove(at)
+      :changed(:done)
+    }
+    :change(:amend(number, field)) => {
+      at = stored.find_where(it => it.number == number) else return :changed(:no_such_case)
+      match field {
+        :parcel(parcel) => stored[at].parcel = parcel
+        :status(status) => stored[at].status = status
+        :title(title) => stored[at].title = title
+      }
+
+      :changed(:done)
+    }
+  }
+}
+
+// Picks an action whose case numbers and parcels are from `base` to `base + 7`.
+fn random_action(edit rng: random.Rng, base: Id) -> Action {
+  (a, b) = (base + rng.below(8), base + rng.below(8))
+  match rng.below(14) {
+    0 | 1 | 2 => :commit
+    3 => :abort
+    4 => :search(Range { index: :number, low: min(a, b), high: max(a, b) })
+    5 | 6 => :search(Range { index: :parcel, low: min(a, b), high: max(a, b) })
+    7 => :search(Range { index: :number, low: a, high: a })
+    8 | 9 => :change(:add(Case { number: a, parcel: b, status: :open, title: "" }))
+    10 => :change(:amend(a, :parcel(b)))
+    11 => :change(:amend(a, :status(:closed)))
+    12 => :change(:amend(a, :title("{rng.below(1000)}")))
+    else => :change(:delete(a))
+  }
+}
+
+data Run { steps: List<Step>, events: List<(Step, Event)>, saved: Cases, in_memory: Cases }
+
+// Plays 120 random steps. Clerk n works on the keys from `n * spacing` on.
+fn random_run(seed: Int, clerks: Int, spacing: Id) -> Run {
+  var rng = random.new(seed), sessions = Sessions.new(Cases.new()), saved = Cases.new()
+  var steps = List<Step>(), events = List<(Step, Event)>(), is_begun = List.filled(clerks, false)
+  for line in 0..120 {
+    n = rng.below(clerks)
+    action: Action = if is_begun[n] { random_action(edit rng, n * spacing) } else { :begin }
+    is_begun[n] = action is not :commit | :abort
+    steps.push(Step { clerk: "clerk{n}", action, text: "{line}" })
+  }
+
+  for step in steps {
+    sessions.submit(
+      step,
+      writes => for write in writes { saved.apply(write) },
+      (done, event) => events.push((done, event)),
+    )
+  }
+
+  sessions.finish(
+    writes => for write in writes { saved.apply(write) },
+    (done, event) => events.push((done, event)),
+  )
+
+  Run { steps, events, saved, in_memory: sessions.engine.committed }
+}
+
+type Clerks = Int where 2 <= it <= 6
+
+test "every result matches running the transactions alone, in commit order" (
+  seed: Int,
+  clerks: Clerks,
+) {
+  run = random_run(seed, clerks, spacing: 0)
+  var stored = List<Case>(), seen = Map<Text, List<(Action, Event)>>()
+  for (step, event) in run.events {
+    if event is :waits(_) | :queued | :skipped | :deadlock(_) { continue }
+    if event is :began { seen[step.clerk] = [] }
+    seen[step.clerk].push((step.action, event))
+
+    // All that the transaction has seen so far still has to be true, even if it goes on to abort.
+    var view = copy stored
+    for (action, result) in seen[step.clerk] { expect run_alone(edit view, action) == result }
+    if event is :committed { stored = view }
+  }
+
+  everything = Range { index: :number, low: 0, high: 99 }
+  expect run.saved.search(everything) == stored.sorted_by(it => it.number)
+  expect run.in_memory.search(everything) == run.saved.search(everything)
+}
+
+test "every step gets one final result, in its clerk's order" (seed: Int, clerks: Clerks) {
+  run = random_run(seed, clerks, spacing: 0)
+  finished = run.events.filter(((_, event)) => event is not :waits(_) | :queued).map(it => it.0)
+  for n in 0..clerks {
+    given = run.steps.filter(step => step.clerk == "clerk{n}")
+    expect finished.filter(step => step.clerk == "clerk{n}" and step.text.to_int() is not none)
+      == given
+  }
+}
+
+test "clerks in neighboring ranges never wait or abort each other" (seed: Int, clerks: Clerks) {
+  run = random_run(seed, clerks, spacing: 8)
+  expect run.events.all(((_, event)) => event is not :waits(_) | :queued | :deadlock(_) | :skipped)
+}
+
+test "the random runs do have waits, deadlocks and commits" {
+  events = random_run(1, 4, spacing: 0).events.map(it => it.1)
+  expect events.count(it => it is :waits(_)) >= 5 and events.count(it => it is :committed) >= 5
+  expect events.any(it => it is :deadlock(_))
 }
