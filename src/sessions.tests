@@ -1,6 +1,5 @@
 import random
 import ./cases { Id, Range, Status }
-import ./engine { Change }
 import ./script { Action }
 import ./transcript
 
