@@ -9,6 +9,8 @@ import io
 import ./cases { Cases, Write }
 import ./log_format { Damage, Extent }
 
+const min_bytes_to_compact = 1 << 20
+
 data Seal { log_id: u64, end: Size }
 
 Seal is Bytes { is_saved = true }
@@ -94,6 +96,19 @@ pub fn Journal.append(edit self, writes: [Write]) {
   @log.add(log_format.frame(@extent.id, @extent.end, copy writes))
   @log.sync()
   @extent.end = @log.size
+}
+
+// Replaces the log with a snapshot. `committed` has to be the result of every commit so far.
+pub fn Journal.compact(edit self, committed: Cases) {
+  @extent = start_log(@folder, committed)
+  @log = io.open_appender(log_path(@folder))
+}
+
+// Waiting for the commits to outgrow the snapshot keeps the cost of compaction in proportion to
+// what was written.
+pub fn Journal.compact_if_due(edit self, committed: Cases) {
+  added = @extent.end - @extent.snapshot_end
+  if added > max(@extent.snapshot_end, min_bytes_to_compact) { @compact(committed) }
 }
 
 // Seals the log, which saves the next run from recovering it.

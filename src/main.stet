@@ -11,6 +11,7 @@ import ./transcript
 type Command =
   | run(folder: cli.File, script: cli.File?)  // run a script, or standard input if there's none
   | list(folder: cli.File)                    // print every committed case
+  | compact(folder: cli.File)                 // shrink the log now, which also happens by itself
 
 Command is cli.Cli
 
@@ -33,9 +34,12 @@ fn play(edit input: io.Reader, edit sessions: Sessions, edit log: Journal) {
     sessions.submit(step, writes => log.append(writes), show) catch OrderError(e) {
       fail Failure.bad_line(line_number, e.message)
     }
+
+    log.compact_if_due(sessions.engine.committed)
   }
 
   sessions.finish(writes => log.append(writes), show)
+  log.compact_if_due(sessions.engine.committed)
 }
 
 fn run(folder: Path, script_path: Path?) {
@@ -54,6 +58,12 @@ fn list(folder: Path) {
   (log, committed) = journal.open(folder, may_create: false)
   log.close()
   committed.each(case => Console.print(transcript.case_line(case)))
+}
+
+fn compact(folder: Path) {
+  var (log, committed) = journal.open(folder, may_create: false)
+  log.compact(committed)
+  log.close()
 }
 
 fn explain(problem: OpenError) -> Text {
@@ -76,6 +86,7 @@ fn main() -> u8 {
     match command {
       :run(folder, script_file) => run(folder.path(), script_file?.path())
       :list(folder) => list(folder.path())
+      :compact(folder) => compact(folder.path())
     }
   } catch e {
     return match e {

@@ -101,3 +101,31 @@ test "a title can't send control characters to the terminal" with scenarios {
     expect printed.contains("case 1") and not printed.has(0x1b) and not printed.has('\r')
   })
 }
+
+fn log_size() -> Int {
+  (read_file_bytes("db/cases.log") else panic("there's no log")).size
+}
+
+test "compact drops what was deleted, and keeps the rest" with scenarios {
+  with_tool(() => {
+    _ = run_command("run db", input: add_bakery)
+    size = log_size()
+    _ = run_command("run db", input: "a begin\na add 2 parcel 2 open\na commit")
+    _ = run_command("run db", input: "a begin\na delete 2\na commit")
+    expect run_command("compact db") == CommandResult {}
+    expect log_size() == size and listed() == bakery
+  })
+}
+
+test "a growing log is compacted by itself, without uncommitted work" with scenarios {
+  var steps = "{add_bakery}bob begin\nbob add 2 parcel 7 open\n"
+  for _ in 0..4 {
+    steps.add("ann begin\nann change 1 title {"x".repeat(300_000)}\nann commit\n")
+  }
+
+  steps.add("ann begin\nann change 1 title Bakery\nann commit\n")
+  with_tool(() => {
+    expect run_command("run db", input: steps).exit_code == 0
+    expect log_size() < 400_000 and listed() == bakery
+  })
+}
