@@ -1,6 +1,7 @@
 // These tests run the real main on a simulated machine.
 import server/scenarios {
-  CommandResult, becomes_true, read_file_bytes, run_command, start_command, write_file,
+  CommandResult, becomes_true, check_all_or_nothing, check_concurrent, power_loss, read_file_bytes,
+  run_command, start_command, write_file,
 }
 
 const two_clerks: [u8] = embed "../examples/two-clerks.txt"
@@ -127,5 +128,75 @@ test "a growing log is compacted by itself, without uncommitted work" with scena
   with_tool(() => {
     expect run_command("run db", input: steps).exit_code == 0
     expect log_size() < 400_000 and listed() == bakery
+  })
+}
+
+// Their bytes differ from run to run, since each log has a random id.
+const files: List<Text> = ["db/cases.log", "db/cases.seal"]
+
+// Moves a case and adds one, while another clerk's work is never committed.
+const move_and_add = """
+  bob begin
+  bob add 9 parcel 9 open Uncommitted
+  ann begin
+  ann change 1 parcel 106
+  ann add 2 parcel 105 open Mill
+  ann commit
+  """
+
+test "whatever fails, a commit is kept whole or not at all" with scenarios {
+  with_tool(() => {
+    _ = run_command("run db", input: add_bakery)
+    check_all_or_nothing("run db", input: move_and_add, reads: ["list db"], ignored_files: files)
+  })
+}
+
+test "whatever fails, compaction loses nothing" with scenarios {
+  with_tool(() => {
+    _ = run_command("run db", input: "{add_bakery}{move_and_add}")
+    check_all_or_nothing("compact db", reads: ["list db"], ignored_files: files)
+  })
+}
+
+test "whatever fails, recovery from a torn commit loses nothing" with scenarios {
+  with_tool(() => {
+    _ = run_command("run db", input: add_bakery)
+    log = read_file_bytes("db/cases.log") else panic("there's no log")
+    write_file("db/cases.log", log + "half of a frame".bytes)
+    simulate(() => { _ = run_command("list db") })
+    expect listed() == bakery
+    power_loss()
+    expect listed() == bakery
+  })
+}
+
+test "whatever fails, even in a new database, what was acknowledged is kept" with scenarios {
+  states: List<Text> = ["", bakery, "case 1 parcel 106 open Bakery\ncase 2 parcel 105 open Mill\n"]
+  with_tool(() => {
+    result = simulate(() => run_command("run db", input: "{add_bakery}{move_and_add}"))
+    acknowledged = result.stdout.count("-> committed")
+    if result.exit_code == 0 { expect acknowledged == 2 }
+
+    // The next run recovers and commits, and what it leaves has to outlast a power cut too.
+    expect run_command("run db", input: "c begin\nc add 5 parcel 5 open\nc commit").exit_code == 0
+    seen = listed()
+    expect states[acknowledged..].first_items(2).any(it => seen == "{it}case 5 parcel 5 open\n")
+    power_loss()
+    expect listed() == seen
+  })
+}
+
+test "two processes at once act as if one ran after the other, or one is refused" with scenarios {
+  second = each("run db", "list db", "compact db")
+  with_tool(() => {
+    _ = run_command("run db", input: add_bakery)
+    check_concurrent(
+      "run db",
+      second,
+      reads: ["list db"],
+      busy: ["another process is using the database"],
+      first_input: move_and_add,
+      second_input: "cyd begin\ncyd delete 1\ncyd commit",
+    )
   })
 }
