@@ -21,8 +21,8 @@ pub fn Locks.is_waiting(self, id: TransactionId) -> Bool { @queue.any(it => it.o
 pub fn Locks.request(edit self, asker: TransactionId, lock: Lock) -> Answer {
   require not @is_waiting(asker)
 
-  holders = @grants.blockers(asker, lock)
-  if holders.is_empty() and not @queue.any(it => it.lock.conflicts_with(lock)) {
+  waiter = Waiter { owner: asker, lock }
+  if is_free(@grants, @queue, waiter) {
     @grants.grant(asker, lock)
     return :granted
   }
@@ -34,14 +34,15 @@ pub fn Locks.request(edit self, asker: TransactionId, lock: Lock) -> Answer {
 
   // Waiting behind earlier requests keeps a stream of searches from starving a writer. It would be
   // pointless behind one that can't proceed until the asker ends.
-  rivals = ahead.filter(it => it.lock.conflicts_with(lock))
-  if holders.is_empty() and rivals.is_empty() {
+  if is_free(@grants, ahead, waiter) {
     @grants.grant(asker, lock)
     return :granted
   }
 
-  @queue = ahead + [Waiter { owner: asker, lock }] + behind
-  :waits(if holders.is_empty() { rivals.map(it => it.owner) } else { holders })
+  @queue = ahead + [waiter] + behind
+  holders = @grants.blockers(asker, lock)
+  if not holders.is_empty() { return :waits(holders) }
+  :waits(ahead.filter(it => it.lock.conflicts_with(lock)).map(it => it.owner))
 }
 
 // Splits the queue into those who could proceed before `asker` ends, and those who can't.
@@ -52,7 +53,9 @@ fn split_around(
 ) -> (List<Waiter>, List<Waiter>) {
   var ahead = List<Waiter>(), behind = List<Waiter>()
   for waiter in queue {
-    if grants.blocks(asker, waiter.lock) or behind.any(it => holds_up(grants, it, waiter)) {
+    // In a chain of waits, the link is the latest waiter, so look from the end.
+    if grants.blocks(asker, waiter.lock)
+        or behind.find_last_where(it => holds_up(grants, it, waiter)) is not none {
       behind.push(waiter)
     } else {
       ahead.push(waiter)
@@ -68,20 +71,27 @@ fn holds_up(grants: Grants, earlier: Waiter, later: Waiter) -> Bool {
 
 // Drops a transaction's locks and its request. Returns the waiters who got their locks as a result.
 pub fn Locks.release(edit self, ended: TransactionId) -> List<TransactionId> {
+  // Looking at a waiter again is costly, and only one that `ended` was holding up can be free now.
+  was_waiting = @is_waiting(ended)
+  may_be_free = @queue.map(it => was_waiting or @grants.blocks(ended, it.lock))
   waiters = replace(edit @queue, [])
   @grants.release_all(ended)
 
   var woken = List<TransactionId>()
-  for waiter in waiters {
+  for at, waiter in waiters {
     if waiter.owner == ended { continue }
-    if @queue.any(it => it.lock.conflicts_with(waiter.lock))
-        or not @grants.blockers(waiter.owner, waiter.lock).is_empty() {
-      @queue.push(waiter)
-    } else {
+    if may_be_free[at] and is_free(@grants, @queue, waiter) {
       @grants.grant(waiter.owner, waiter.lock)
       woken.push(waiter.owner)
+    } else {
+      @queue.push(waiter)
     }
   }
 
   woken
+}
+
+fn is_free(grants: Grants, ahead: [Waiter], waiter: Waiter) -> Bool {
+  not ahead.any(it => it.lock.conflicts_with(waiter.lock))
+    and grants.blockers(waiter.owner, waiter.lock).is_empty()
 }
