@@ -54,6 +54,7 @@ pub spec fn Grants.holds(self, owner: TransactionId, kind: Kind, key: Int) -> Bo
 }
 
 pub spec fn Grants.is_in_way(self, owner: TransactionId, lock: Lock) -> Bool {
+  opaque
   any kind: Kind {
     @keys.get((owner, kind)) is some(keys) and obstructs(kind, keys, lock)
   }
@@ -113,12 +114,27 @@ pub fn Grants.grant(edit self, asker: TransactionId, lock: Lock) {
         or (owner == asker and kind == lock.kind and lock.low <= key <= lock.high))
   }
 
+  claim every owner: TransactionId, wanted: Lock {
+    @is_in_way(owner, wanted)
+      == ((old self).is_in_way(owner, wanted) or (owner == asker and lock.conflicts_with(wanted)))
+  }
+
   @keys.get_or_insert((asker, lock.kind), KeySet.new()).add(lock.low, lock.high)
+  prove every wanted: Lock {
+    if lock.conflicts_with(wanted) { @is_in_way(asker, wanted) }
+  } by {
+    prove @keys[(asker, lock.kind)].has(max(lock.low, wanted.low))
+    prove obstructs(lock.kind, @keys[(asker, lock.kind)], wanted)
+  }
 }
 
 pub fn Grants.release_all(edit self, ended: TransactionId) {
   claim every owner: TransactionId, kind: Kind, key: Int {
     @holds(owner, kind, key) == (owner != ended and (old self).holds(owner, kind, key))
+  }
+
+  claim every owner: TransactionId, wanted: Lock {
+    @is_in_way(owner, wanted) == (owner != ended and (old self).is_in_way(owner, wanted))
   }
 
   for kind in Kind.all { _ = @keys.swap_remove((ended, kind)) }

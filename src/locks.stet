@@ -12,6 +12,48 @@ pub type Answer =
   | deadlock(TransactionId)     // This holder is waiting for the asker, perhaps through others.
 
 pub type Locks { pub readonly grants: Grants, pub readonly queue: List<Waiter> }
+  // Nobody waits for a transaction that's behind them.
+  claim is_in_order(@grants, @queue)
+  // Nobody is left waiting for a lock that they could have.
+  claim all_held_up(@grants, @queue)
+
+spec fn may_precede(grants: Grants, first: Waiter, second: Waiter) -> Bool {
+  first.owner != second.owner and not grants.is_in_way(second.owner, first.lock)
+}
+
+spec fn is_in_order(grants: Grants, queue: [Waiter]) -> Bool {
+  every j in 0..queue.size {
+    every i in 0..j { may_precede(grants, queue[i], queue[j]) }
+  }
+}
+
+spec fn is_held_up(grants: Grants, ahead: [Waiter], waiter: Waiter) -> Bool {
+  (any earlier in ahead { earlier.lock.conflicts_with(waiter.lock) })
+    or (any owner: TransactionId {
+      owner != waiter.owner and grants.is_in_way(owner, waiter.lock)
+    })
+}
+
+spec fn all_held_up(grants: Grants, queue: [Waiter]) -> Bool {
+  every at in 0..queue.size { is_held_up(grants, queue[..at], queue[at]) }
+}
+
+// There's no deadlock: if anyone waits, the first of them waits only for transactions that can
+// still run, and for at least one.
+pub proof fn someone_can_proceed(locks: Locks) {
+  require locks.queue.size > 0
+
+  spec first = locks.queue[0]
+  claim any holder: TransactionId {
+    holder != first.owner and locks.grants.is_in_way(holder, first.lock)
+  }
+
+  claim every holder: TransactionId {
+    if holder != first.owner and locks.grants.is_in_way(holder, first.lock) {
+      not locks.is_waiting(holder)
+    }
+  }
+}
 
 pub fn Locks.new() -> Locks { Locks { grants: Grants.new(), queue: [] } }
 
@@ -51,8 +93,33 @@ fn split_around(
   queue: [Waiter],
   asker: TransactionId,
 ) -> (List<Waiter>, List<Waiter>) {
+  proved require is_in_order(grants, queue) and all_held_up(grants, queue)
+  claim all_held_up(grants, result.0)
+  claim every j in 0..result.1.size { is_held_up(grants, result.0 + result.1[..j], result.1[j]) }
+  claim is_in_order(grants, result.0) and is_in_order(grants, result.1)
+  claim every a in result.0 { not grants.is_in_way(asker, a.lock) }
+  claim every a in result.0 {
+    every b in result.1 { may_precede(grants, a, b) }
+  }
+
+  claim every a in result.0 { queue.has(a) }
+  claim every b in result.1 { queue.has(b) }
+  claim every w in queue { result.0.has(w) or result.1.has(w) }
+
   var ahead = List<Waiter>(), behind = List<Waiter>()
-  for waiter in queue {
+  for at, waiter in queue {
+    invariant all_held_up(grants, ahead)
+    invariant every j in 0..behind.size { is_held_up(grants, ahead + behind[..j], behind[j]) }
+    invariant is_in_order(grants, ahead) and is_in_order(grants, behind)
+    invariant every a in ahead { not grants.is_in_way(asker, a.lock) }
+    invariant every a in ahead {
+      every b in behind { may_precede(grants, a, b) }
+    }
+
+    invariant every a in ahead { queue[..at].has(a) }
+    invariant every b in behind { queue[..at].has(b) }
+    invariant every w in queue[..at] { ahead.has(w) or behind.has(w) }
+
     // In a chain of waits, the link is the latest waiter, so look from the end.
     if grants.blocks(asker, waiter.lock)
         or behind.find_last_where(it => holds_up(grants, it, waiter)) is not none {
@@ -79,6 +146,24 @@ pub fn Locks.release(edit self, ended: TransactionId) -> List<TransactionId> {
 
   var woken = List<TransactionId>()
   for at, waiter in waiters {
+    invariant is_in_order(@grants, @queue) and all_held_up(@grants, @queue)
+    invariant every owner: TransactionId, wanted: Lock {
+      if owner != ended and (old @grants).is_in_way(owner, wanted) {
+        @grants.is_in_way(owner, wanted)
+      }
+    }
+
+    invariant every w in waiters[..at] {
+      w.owner == ended or @queue.has(w) or every wanted: Lock {
+        if w.lock.conflicts_with(wanted) { @grants.is_in_way(w.owner, wanted) }
+      }
+    }
+
+    invariant every w in @queue { waiters[..at].has(w) }
+    invariant every j in at..waiters.size {
+      every i in 0..j { may_precede(@grants, waiters[i], waiters[j]) }
+    }
+
     if waiter.owner == ended { continue }
     if may_be_free[at] and is_free(@grants, @queue, waiter) {
       @grants.grant(waiter.owner, waiter.lock)
@@ -92,6 +177,8 @@ pub fn Locks.release(edit self, ended: TransactionId) -> List<TransactionId> {
 }
 
 fn is_free(grants: Grants, ahead: [Waiter], waiter: Waiter) -> Bool {
+  claim result == not is_held_up(grants, ahead, waiter)
+
   not ahead.any(it => it.lock.conflicts_with(waiter.lock))
     and grants.blockers(waiter.owner, waiter.lock).is_empty()
 }
