@@ -32,6 +32,13 @@ pub fn Write.number(self) -> Id {
   }
 }
 
+pub spec fn Write.leaves(self) -> Case? {
+  match self {
+    :put(case) => case
+    :remove(_) => none
+  }
+}
+
 pub type Cases {
   by_number: sorted.SortedMap<Int, Case>,
   by_parcel: sorted.SortedMap<(Int, Int), ()>,  // The keys are (parcel, case number).
@@ -56,14 +63,14 @@ pub fn Cases.new() -> Cases {
 
 pub fn Cases.size(self) -> Size { @by_number.size }
 
-pub fn Cases.get(self, number: Int) -> read Case? { @by_number.get(number) }
+pub fn Cases.get(self, number: Int) -> read Case? {
+  claim if result is some(case) { case.number == number }
+
+  @by_number.get(number)
+}
 
 pub fn Cases.apply(edit self, take write: Write) {
-  claim match old write {
-    :put(case) => @get(case.number) == case
-    :remove(number) => @get(number) is none
-  }
-
+  claim @get((old write).number()) == (old write).leaves()
   claim every other: Int {
     other == (old write).number() or @get(other) == (old self).get(other)
   }
@@ -75,6 +82,28 @@ pub fn Cases.apply(edit self, take write: Write) {
   if take write is :put(case) {
     _ = @by_parcel.put((case.parcel, case.number), ())
     _ = @by_number.put(case.number, case)
+  }
+}
+
+pub fn Cases.apply_all(edit self, take writes: List<Write>) {
+  claim every number: Int {
+    if (old writes).any(it => it.number() == number) {
+      any write in old writes { write.number() == number and @get(number) == write.leaves() }
+    } else {
+      @get(number) == (old self).get(number)
+    }
+  }
+
+  for at, write in take writes {
+    invariant every number: Int {
+      if (old writes)[..at].any(it => it.number() == number) {
+        any done in (old writes)[..at] { done.number() == number and @get(number) == done.leaves() }
+      } else {
+        @get(number) == (old self).get(number)
+      }
+    }
+
+    @apply(write)
   }
 }
 

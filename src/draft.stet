@@ -3,13 +3,22 @@
 import ./cases { Case, Cases, Id, Range, Write }
 
 pub type Draft {
-  touched: Set<Id>,  // Those that aren't in `cases` were deleted.
-  cases: Cases,
+  pub readonly touched: Set<Id>,  // Those that aren't in `cases` were deleted.
+  pub readonly cases: Cases,
 }
 
 pub fn Draft.new() -> Draft { Draft { touched: Set(), cases: Cases.new() } }
 
 pub fn Draft.apply(edit self, take write: Write) {
+  claim every number: Id {
+    if number == (old write).number() {
+      @touched.has(number) and @cases.get(number) == (old write).leaves()
+    } else {
+      @touched.has(number) == (old @touched).has(number)
+        and @cases.get(number) == (old @cases).get(number)
+    }
+  }
+
   @touched.add(write.number())
   @cases.apply(write)
 }
@@ -32,6 +41,14 @@ pub fn Draft.search(self, committed: Cases, range: Range) -> List<Case> {
 
 // Returns the last write to each case.
 pub fn Draft.writes(self) -> List<Write> {
+  claim every write in result {
+    @touched.has(write.number()) and write.leaves() == @cases.get(write.number())
+  }
+
+  claim every number in @touched {
+    any write in result { write.number() == number }
+  }
+
   @touched.map(number => {
     if @cases.get(number) is some(case) { Write.put(case) } else { Write.remove(number) }
   })

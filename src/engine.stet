@@ -2,7 +2,7 @@
 // the locks last until the transaction ends. Nothing here touches the disk.
 import ./cases { Case, Cases, Id, Range, Status, Write }
 import ./draft { Draft }
-import ./grants { Lock, TransactionId }
+import ./grants { Grants, Kind, Lock, TransactionId }
 import ./locks { Locks }
 
 pub type Field = parcel(Id) | status(Status) | title(Text)
@@ -23,6 +23,67 @@ pub type Engine {
   locks: Locks,
   next_id: TransactionId,
 }
+  // Each uncommitted write has locked its case's number, its old parcel and its new one.
+  claim every id, draft in @drafts {
+    every number in draft.touched {
+      @locks.grants.holds(id, :write_numbers, number)
+        and has_locked_parcel(@locks.grants, id, @committed.get(number))
+        and has_locked_parcel(@locks.grants, id, draft.cases.get(number))
+    }
+  }
+
+  // No phantoms: while a transaction is open, no committed case enters, leaves or changes in a
+  // range that it has searched.
+  claim every pub method {
+    every id: TransactionId, range: Range {
+      if (old self).has_searched(id, range) and @drafts.has(id) {
+        @has_searched(id, range) and are_same_in(range, old @committed, @committed)
+      }
+    }
+  }
+
+  // Only a commit changes what's committed.
+  claim every pub method except [commit] { identical(@committed, old @committed) }
+
+spec fn has_locked_parcel(grants: Grants, id: TransactionId, stored: Case?) -> Bool {
+  if stored is some(case) { grants.holds(id, :write_parcels, case.parcel) }
+}
+
+spec fn Engine.has_searched(self, id: TransactionId, range: Range) -> Bool {
+  every key: Int {
+    if range.low <= key <= range.high { @locks.grants.holds(id, Lock.to_read(range).kind, key) }
+  }
+}
+
+spec fn is_in(range: Range, stored: Case?) -> Bool { stored is some(case) and range.covers(case) }
+
+spec fn are_same_in(range: Range, before: Cases, after: Cases) -> Bool {
+  every number: Int {
+    if is_in(range, before.get(number)) or is_in(range, after.get(number)) {
+      before.get(number) == after.get(number)
+    }
+  }
+}
+
+proof fn written_case_is_unsearched(
+  engine: Engine,
+  writer: TransactionId,
+  reader: TransactionId,
+  range: Range,
+  stored: Case?,
+) {
+  require writer != reader and engine.has_searched(reader, range)
+  require has_locked_parcel(engine.locks.grants, writer, stored)
+  require if stored is some(case) {
+    engine.locks.grants.holds(writer, :write_numbers, case.number)
+  }
+
+  claim not is_in(range, stored)
+
+  if stored is some(case) and range.covers(case) {
+    prove engine.locks.grants.holds(reader, Lock.to_read(range).kind, case.key(range.index))
+  }
+}
 
 pub fn Engine.new(take committed: Cases) -> Engine {
   Engine { committed, drafts: Map(), locks: Locks.new(), next_id: 1 }
@@ -42,6 +103,7 @@ pub fn Engine.begin(edit self) -> TransactionId {
 
 pub fn Engine.search(edit self, id: TransactionId, range: Range) -> List<Case> {
   require @is_running(id)
+  claim if succeeds { @has_searched(id, range) }
 
   @acquire(id, Lock.to_read(range))
   @drafts[id].search(@committed, range)
@@ -63,6 +125,9 @@ pub fn Engine.change(edit self, id: TransactionId, change: Change) -> Outcome {
   // A search by parcel would notice the case leave one parcel, or arrive at another.
   if before is some(case) { @acquire(id, Lock.on_parcel(case.parcel)) }
   if write is :put(case) { @acquire(id, Lock.on_parcel(case.parcel)) }
+  prove write.number() == number and @locks.grants.holds(id, :write_numbers, number)
+  prove has_locked_parcel(@locks.grants, id, @committed.get(number))
+  prove has_locked_parcel(@locks.grants, id, write.leaves())
   @drafts[id].apply(write)
   :done
 }
@@ -76,10 +141,45 @@ pub fn Engine.commit<E>(
 ) -> List<TransactionId> {
   require @is_running(id)
 
+  // All of its writes take effect, or none, and nothing else changes.
+  claim if fails { identical(self, old self) }
+  claim if succeeds {
+    every number: Id {
+      @committed.get(number) == (old @drafts)[id].get(old @committed, number)
+    }
+  }
+
   writes = @drafts[id].writes()
   if not writes.is_empty() { save(writes) }
-  for write in take writes { @committed.apply(write) }
-  @end(id)
+  @committed.apply_all(writes)
+  spec mine = @drafts[id]
+  prove every number: Int {
+    if number >= 0 and mine.touched.has(number) {
+      @committed.get(number) == mine.cases.get(number)
+    } else {
+      @committed.get(number) == (old @committed).get(number)
+    }
+  }
+
+  prove every other, theirs in @drafts {
+    every number in theirs.touched { other == id or not mine.touched.has(number) }
+  }
+
+  prove every other: TransactionId, range: Range {
+    if other != id and (old self).has_searched(other, range) {
+      are_same_in(range, old @committed, @committed)
+    }
+  } by {
+    prove every number in mine.touched {
+      not is_in(range, (old @committed).get(number)) and not is_in(range, mine.cases.get(number))
+    } by {
+      written_case_is_unsearched(old self, id, other, range, (old @committed).get(number))
+      written_case_is_unsearched(old self, id, other, range, mine.cases.get(number))
+    }
+  }
+
+  _ = @drafts.swap_remove(id)
+  @locks.release(id)
 }
 
 // Ends a transaction, even one that's waiting, and drops whatever it hasn't committed. Returns the
@@ -91,6 +191,18 @@ pub fn Engine.end(edit self, id: TransactionId) -> List<TransactionId> {
 
 fn Engine.acquire(edit self, id: TransactionId, lock: Lock) {
   require @is_running(id)
+  claim identical(@committed, old @committed)
+  claim if succeeds {
+    identical(@drafts, old @drafts) and @is_running(id) and every key: Int {
+      if lock.low <= key <= lock.high { @locks.grants.holds(id, lock.kind, key) }
+    }
+  }
+
+  claim every owner: TransactionId, kind: Kind, key: Int {
+    if (old @locks).grants.holds(owner, kind, key) and @drafts.has(owner) {
+      @locks.grants.holds(owner, kind, key)
+    }
+  }
 
   match @locks.request(id, lock) {
     :granted => {}
@@ -108,6 +220,10 @@ pub fn Change.number(self) -> Id {
 
 // Returns none if the change needs the case to exist and it doesn't, or the other way around.
 fn Change.write_over(self, before: Case?) -> Write? {
+  claim if result is some(write) and (before is none or before?.number == @number()) {
+    write.number() == @number()
+  }
+
   match self {
     :add(case) => if before is none { :put(case) } else { none }
     :delete(number) => if before is none { none } else { :remove(number) }

@@ -50,6 +50,7 @@ pub type Grants { keys: Map<(TransactionId, Kind), KeySet> }
   }
 
 pub spec fn Grants.holds(self, owner: TransactionId, kind: Kind, key: Int) -> Bool {
+  opaque
   @keys.get((owner, kind)) is some(keys) and keys.has(key)
 }
 

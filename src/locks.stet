@@ -2,7 +2,7 @@
 //
 // There's one queue for all waiters, in an order in which nobody waits for anyone behind them. So
 // waits can't form a cycle, and a request that has no place in that order is a deadlock.
-import ./grants { Grants, Lock, TransactionId }
+import ./grants { Grants, Kind, Lock, TransactionId }
 
 pub data Waiter { owner: TransactionId, lock: Lock }
 
@@ -62,6 +62,20 @@ pub fn Locks.is_waiting(self, id: TransactionId) -> Bool { @queue.any(it => it.o
 // Grants the lock, or queues the request. After a deadlock the asker has to `release` its locks.
 pub fn Locks.request(edit self, asker: TransactionId, lock: Lock) -> Answer {
   require not @is_waiting(asker)
+  claim every owner: TransactionId, kind: Kind, key: Int {
+    if (old @grants).holds(owner, kind, key) { @grants.holds(owner, kind, key) }
+  }
+
+  claim if result is :granted {
+    identical(@queue, old @queue) and every key: Int {
+      if lock.low <= key <= lock.high { @grants.holds(asker, lock.kind, key) }
+    }
+  }
+
+  // Work in other ranges carries on.
+  claim if not is_held_up(old @grants, old @queue, Waiter { owner: asker, lock }) {
+    result is :granted
+  }
 
   waiter = Waiter { owner: asker, lock }
   if is_free(@grants, @queue, waiter) {
@@ -138,6 +152,13 @@ fn holds_up(grants: Grants, earlier: Waiter, later: Waiter) -> Bool {
 
 // Drops a transaction's locks and its request. Returns the waiters who got their locks as a result.
 pub fn Locks.release(edit self, ended: TransactionId) -> List<TransactionId> {
+  claim every owner: TransactionId, kind: Kind, key: Int {
+    if owner != ended and (old @grants).holds(owner, kind, key) { @grants.holds(owner, kind, key) }
+  }
+
+  claim every kind: Kind, key: Int { not @grants.holds(ended, kind, key) }
+  claim not @is_waiting(ended)
+
   // Looking at a waiter again is costly, and only one that `ended` was holding up can be free now.
   was_waiting = @is_waiting(ended)
   may_be_free = @queue.map(it => was_waiting or @grants.blocks(ended, it.lock))
@@ -159,6 +180,15 @@ pub fn Locks.release(edit self, ended: TransactionId) -> List<TransactionId> {
       }
     }
 
+    invariant every owner: TransactionId, kind: Kind, key: Int {
+      if owner == ended {
+        not @grants.holds(owner, kind, key)
+      } else if (old @grants).holds(owner, kind, key) {
+        @grants.holds(owner, kind, key)
+      }
+    }
+
+    invariant every w in @queue { w.owner != ended }
     invariant every w in @queue { waiters[..at].has(w) }
     invariant every j in at..waiters.size {
       every i in 0..j { may_precede(@grants, waiters[i], waiters[j]) }

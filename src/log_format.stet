@@ -87,7 +87,7 @@ pub fn replay(log: [u8]) -> Replayed {
   var cases = Cases.new(), end: Size = header_size
   while body_at(log, id, end) is some(body) {
     batch = bytes.try_decode<Batch>(body) else fail Damage.at_byte(end)
-    for write in take batch.writes { cases.apply(write) }
+    cases.apply_all(take batch.writes)
     end += head_size + body.size
   }
 
