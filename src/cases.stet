@@ -109,11 +109,48 @@ pub fn Cases.apply_all(edit self, take writes: List<Write>) {
 
 // Returns the cases in the range, in the order of its index, and then by case number.
 pub fn Cases.search(self, range: Range) -> List<Case> {
+  claim every case in result { range.covers(case) and @get(case.number) == case }
+  claim every number: Int {
+    if @get(number) is some(case) and range.covers(case) {
+      any it in result { it == case }
+    }
+  }
+
   match range.index {
-    :number => @by_number.iter().at_least(range.low).at_most(range.high).map((_, case) => copy case)
+    :number => {
+      entries = @by_number.iter().at_least(range.low).at_most(range.high)
+      prove every entry in entries.entries() {
+        range.low <= entry.key <= range.high and @get(entry.key) == entry.value
+      }
+
+      prove every number: Int {
+        if @get(number) is some(case) and range.covers(case) {
+          any entry in entries.entries() { entry.value == case }
+        }
+      }
+
+      found = entries.map((_, case) => copy case)
+      prove found.size == entries.entries().size
+        and every at in 0..found.size { found[at] == entries.entries()[at].value }
+      found
+    }
     :parcel => {
       entries = @by_parcel.iter().at_least((range.low, 0)).at_most((range.high, Int.max_value()))
-      entries.map((key, _) => copy @get(key.1) else panic("the index only lists stored cases"))
+      prove every entry in entries.entries() {
+        range.low <= entry.key.0 <= range.high and @by_parcel.has(entry.key)
+      }
+
+      prove every number: Int {
+        if @get(number) is some(case) and range.covers(case) {
+          any entry in entries.entries() { entry.key.1 == number }
+        }
+      }
+
+      found =
+        entries.map((key, _) => copy @get(key.1) else panic("the index only lists stored cases"))
+      prove found.size == entries.entries().size
+        and every at in 0..found.size { @get(entries.entries()[at].key.1) == found[at] }
+      found
     }
   }
 }

@@ -6,6 +6,9 @@ pub type Draft {
   pub readonly touched: Set<Id>,  // Those that aren't in `cases` were deleted.
   pub readonly cases: Cases,
 }
+  claim every number: Id {
+    if @cases.get(number) is not none { @touched.has(number) }
+  }
 
 pub fn Draft.new() -> Draft { Draft { touched: Set(), cases: Cases.new() } }
 
@@ -30,6 +33,13 @@ pub fn Draft.get(self, committed: Cases, number: Id) -> Case? {
 
 // Like `Cases.search`, as this transaction sees it.
 pub fn Draft.search(self, committed: Cases, range: Range) -> List<Case> {
+  claim every case in result { range.covers(case) and @get(committed, case.number) == case }
+  claim every number: Id {
+    if @get(committed, number) is some(case) and range.covers(case) {
+      any it in result { it == case }
+    }
+  }
+
   var found = committed.search(range)
   if @touched.is_empty() { return found }
 
