@@ -124,8 +124,11 @@ fn Sessions.attempt<E>(
   (event, woken): (Event, List<TransactionId>) = {
     match step.action {
       :begin => panic("a begin only follows a commit or an abort")
+      // allow(slow-guard): a lock request goes through the same queue anyway.
       :search(range) => (:found(@engine.search(id, range)), [])
+      // allow(slow-guard): likewise.
       :change(change) => (:changed(@engine.change(id, change)), [])
+      // allow(slow-guard): so does releasing the locks.
       :commit => (:committed, @engine.commit(id, save))
       :abort => (:aborted, @engine.end(id))
     }
