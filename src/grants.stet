@@ -138,5 +138,15 @@ pub fn Grants.release_all(edit self, ended: TransactionId) {
     @is_in_way(owner, wanted) == (owner != ended and (old self).is_in_way(owner, wanted))
   }
 
-  for kind in Kind.all { _ = @keys.swap_remove((ended, kind)) }
+  for at, kind in Kind.all {
+    invariant every owner: TransactionId, held: Kind {
+      if owner == ended and Int(held) < at {
+        @keys.get((owner, held)) is none
+      } else {
+        identical(@keys.get((owner, held)), (old @keys).get((owner, held)))
+      }
+    }
+
+    _ = @keys.swap_remove((ended, kind))
+  }
 }
