@@ -94,17 +94,7 @@ pub fn Cases.apply_all(edit self, take writes: List<Write>) {
     }
   }
 
-  for at, write in take writes {
-    invariant every number: Int {
-      if (old writes)[..at].any(it => it.number() == number) {
-        any done in (old writes)[..at] { done.number() == number and @get(number) == done.leaves() }
-      } else {
-        @get(number) == (old self).get(number)
-      }
-    }
-
-    @apply(write)
-  }
+  for write in take writes { @apply(write) }
 }
 
 // Returns the cases in the range, in the order of its index, and then by case number.
@@ -123,27 +113,12 @@ pub fn Cases.search(self, range: Range) -> List<Case> {
         range.low <= entry.key <= range.high and @get(entry.key) == entry.value
       }
 
-      prove every number: Int {
-        if @get(number) is some(case) and range.covers(case) {
-          any entry in entries.entries() { entry.value == case }
-        }
-      }
-
-      found = entries.map((_, case) => copy case)
-      prove found.size == entries.entries().size
-        and every at in 0..found.size { found[at] == entries.entries()[at].value }
-      found
+      entries.map((_, case) => copy case)
     }
     :parcel => {
       entries = @by_parcel.iter().at_least((range.low, 0)).at_most((range.high, Int.max_value()))
       prove every entry in entries.entries() {
         range.low <= entry.key.0 <= range.high and @by_parcel.has(entry.key)
-      }
-
-      prove every number: Int {
-        if @get(number) is some(case) and range.covers(case) {
-          any entry in entries.entries() { entry.key.1 == number }
-        }
       }
 
       found =

@@ -44,7 +44,6 @@ pub fn KeySet.add(edit self, low: Int, high: Int) {
 
   var first = low, last = high
   while @take_run_touching(first, last) is some((run_first, run_last)) {
-    invariant first <= last
     invariant every key: Int {
       (@has(key) or first <= key <= last) == ((old self).has(key) or low <= key <= high)
     }

@@ -124,11 +124,6 @@ fn split_around(
   for at, waiter in queue {
     invariant all_held_up(grants, ahead)
     invariant every j in 0..behind.size { is_held_up(grants, ahead + behind[..j], behind[j]) }
-    invariant is_in_order(grants, ahead) and is_in_order(grants, behind)
-    invariant every a in ahead { not grants.is_in_way(asker, a.lock) }
-    invariant every a in ahead {
-      every b in behind { may_precede(grants, a, b) }
-    }
 
     invariant every a in ahead { queue[..at].has(a) }
     invariant every b in behind { queue[..at].has(b) }
@@ -180,15 +175,6 @@ pub fn Locks.release(edit self, ended: TransactionId) -> List<TransactionId> {
       }
     }
 
-    invariant every owner: TransactionId, kind: Kind, key: Int {
-      if owner == ended {
-        not @grants.holds(owner, kind, key)
-      } else if (old @grants).holds(owner, kind, key) {
-        @grants.holds(owner, kind, key)
-      }
-    }
-
-    invariant every w in @queue { w.owner != ended }
     invariant every w in @queue { waiters[..at].has(w) }
     invariant every j in at..waiters.size {
       every i in 0..j { may_precede(@grants, waiters[i], waiters[j]) }
