@@ -19,3 +19,22 @@
    recovery.
 5. Nobody else ever sees work that I didn't commit, or only a part of what I did commit.
 6. We never wait for each other forever.
+
+## Other rules
+- A search also waits for uncommitted writes in its range. It never reads an older version.
+- A change that's refused keeps its lock on the case number, and its transaction stays open.
+- Requests that conflict are served in the order they came, so searches can't starve a writer. A
+  request only passes those who are waiting for its transaction anyway.
+- The transaction whose request would close a cycle of waits loses the deadlock. Waiting in line
+  behind an earlier request counts as a wait.
+- A change locks the case number, the old parcel and the new parcel in turn, so it may be reported
+  as waiting more than once.
+- An `abort` from a waiting clerk queues like any other step.
+- At the end of a script, the oldest transaction that isn't waiting is aborted first. Steps that
+  were queued then run, commits included. After a bad line, nothing more runs.
+- A case keeps its number. To renumber one, delete it and add it in one transaction.
+- Only the parcel, status or title that a `change` names is changed, and a title may be empty.
+- Control characters in a title are stored, but replaced when they're printed.
+- Recovery needs room for a second copy of the cases, even for `list`.
+- After a crash, a bad last commit in the log can't be told from a torn one, and is dropped. Any
+  other damage, or any at all in a log that was closed, stops the database from opening.
