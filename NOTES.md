@@ -36,5 +36,6 @@
 - Only the parcel, status or title that a `change` names is changed, and a title may be empty.
 - Control characters in a title are stored, but replaced when they're printed.
 - Recovery needs room for a second copy of the cases, even for `list`.
-- After a crash, a bad last commit in the log can't be told from a torn one, and is dropped. Any
-  other damage, or any at all in a log that was closed, stops the database from opening.
+- After a crash, damage that runs to the end of the log can't be told from a torn commit, and is
+  dropped. Damage stops the database from opening if it's in the snapshot, before a good commit, or
+  in what the log held when it was last closed.
