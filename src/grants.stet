@@ -39,6 +39,10 @@ pub fn Lock.on_parcel(parcel: Id) -> Lock {
   Lock { kind: :write_parcels, low: parcel, high: parcel }
 }
 
+pub spec fn Lock.covers(self, kind: Kind, key: Int) -> Bool {
+  kind == @kind and @low <= key <= @high
+}
+
 pub fn Lock.conflicts_with(self, other: Lock) -> Bool {
   clash(@kind, other.kind) and @low <= other.high and other.low <= @high
 }
@@ -52,6 +56,12 @@ pub type Grants { keys: Map<(TransactionId, Kind), KeySet> }
 pub spec fn Grants.holds(self, owner: TransactionId, kind: Kind, key: Int) -> Bool {
   opaque
   @keys.get((owner, kind)) is some(keys) and keys.has(key)
+}
+
+pub spec fn Grants.holds_all(self, owner: TransactionId, lock: Lock) -> Bool {
+  every key: Int {
+    if lock.low <= key <= lock.high { @holds(owner, lock.kind, key) }
+  }
 }
 
 pub spec fn Grants.is_in_way(self, owner: TransactionId, lock: Lock) -> Bool {

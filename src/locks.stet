@@ -38,6 +38,12 @@ spec fn all_held_up(grants: Grants, queue: [Waiter]) -> Bool {
   every at in 0..queue.size { is_held_up(grants, queue[..at], queue[at]) }
 }
 
+pub spec fn has_no_repeats(ids: [TransactionId]) -> Bool {
+  every j in 0..ids.size {
+    every i in 0..j { ids[i] != ids[j] }
+  }
+}
+
 // There's no deadlock: if anyone waits, the first of them waits only for transactions that can
 // still run, and for at least one.
 pub proof fn someone_can_proceed(locks: Locks) {
@@ -67,9 +73,7 @@ pub fn Locks.request(edit self, asker: TransactionId, lock: Lock) -> Answer {
   }
 
   claim if result is :granted {
-    identical(@queue, old @queue) and every key: Int {
-      if lock.low <= key <= lock.high { @grants.holds(asker, lock.kind, key) }
-    }
+    identical(@queue, old @queue) and @grants.holds_all(asker, lock)
   }
 
   // Work in other ranges carries on.
@@ -154,6 +158,24 @@ pub fn Locks.release(edit self, ended: TransactionId) -> List<TransactionId> {
   claim every kind: Kind, key: Int { not @grants.holds(ended, kind, key) }
   claim not @is_waiting(ended)
 
+  // The result lists just those who have stopped waiting, once each, and they have their locks.
+  claim every id: TransactionId {
+    result.has(id) == (id != ended and (old self).is_waiting(id) and not @is_waiting(id))
+  }
+
+  claim has_no_repeats(result)
+  claim every w in old @queue {
+    if result.has(w.owner) { @grants.holds_all(w.owner, w.lock) }
+  }
+
+  // Nobody gets a lock, or a place in the queue, that they didn't ask for.
+  claim every w in @queue { (old @queue).has(w) }
+  claim every owner: TransactionId, kind: Kind, key: Int {
+    if @grants.holds(owner, kind, key) and not (old @grants).holds(owner, kind, key) {
+      any w in old @queue { w.owner == owner and w.lock.covers(kind, key) }
+    }
+  }
+
   // Looking at a waiter again is costly, and only one that `ended` was holding up can be free now.
   was_waiting = @is_waiting(ended)
   may_be_free = @queue.map(it => was_waiting or @grants.blocks(ended, it.lock))
@@ -178,6 +200,24 @@ pub fn Locks.release(edit self, ended: TransactionId) -> List<TransactionId> {
     invariant every w in @queue { waiters[..at].has(w) }
     invariant every j in at..waiters.size {
       every i in 0..j { may_precede(@grants, waiters[i], waiters[j]) }
+    }
+
+    invariant has_no_repeats(woken)
+    invariant every id in woken {
+      id != ended and any w in waiters[..at] { w.owner == id }
+    }
+
+    invariant every w in @queue { not woken.has(w.owner) }
+    invariant every w in waiters[..at] {
+      w.owner == ended
+        or @queue.has(w)
+        or (woken.has(w.owner) and @grants.holds_all(w.owner, w.lock))
+    }
+
+    invariant every owner: TransactionId, kind: Kind, key: Int {
+      if @grants.holds(owner, kind, key) and not (old @grants).holds(owner, kind, key) {
+        any w in waiters { w.owner == owner and w.lock.covers(kind, key) }
+      }
     }
 
     if waiter.owner == ended { continue }
