@@ -38,6 +38,31 @@ spec fn all_held_up(grants: Grants, queue: [Waiter]) -> Bool {
   every at in 0..queue.size { is_held_up(grants, queue[..at], queue[at]) }
 }
 
+// The waiter at this place can't proceed until `holder` ends. It needs a lock of the holder's, or
+// it waits for someone else who can't, either for a lock of theirs or in line behind them.
+spec fn depends_on(grants: Grants, queue: [Waiter], at: Int, holder: TransactionId) -> Bool {
+  decreases max(at, 0)
+
+  0 <= at < queue.size
+    and (grants.is_in_way(holder, queue[at].lock) or any earlier in 0..at {
+      (grants.is_in_way(queue[earlier].owner, queue[at].lock)
+          or queue[earlier].lock.conflicts_with(queue[at].lock))
+        and depends_on(grants, queue, earlier, holder)
+    })
+}
+
+// The asker would wait for a lock of someone who can't proceed until the asker ends.
+pub spec fn Locks.closes_cycle(
+  self,
+  asker: TransactionId,
+  lock: Lock,
+  rival: TransactionId,
+) -> Bool {
+  @grants.is_in_way(rival, lock) and any at in 0..@queue.size {
+    @queue[at].owner == rival and depends_on(@grants, @queue, at, asker)
+  }
+}
+
 pub spec fn has_no_repeats(ids: [TransactionId]) -> Bool {
   every j in 0..ids.size {
     every i in 0..j { ids[i] != ids[j] }
@@ -79,6 +104,13 @@ pub fn Locks.request(edit self, asker: TransactionId, lock: Lock) -> Answer {
   // Work in other ranges carries on.
   claim if not is_held_up(old @grants, old @queue, Waiter { owner: asker, lock }) {
     result is :granted
+  }
+
+  // It's a deadlock just when waiting would close a cycle, and the rival is in that cycle.
+  claim if result is :deadlock(rival) {
+    (old self).closes_cycle(asker, lock, rival) and identical(self, old self)
+  } else {
+    every rival: TransactionId { not (old self).closes_cycle(asker, lock, rival) }
   }
 
   waiter = Waiter { owner: asker, lock }
@@ -123,6 +155,9 @@ fn split_around(
   claim every a in result.0 { queue.has(a) }
   claim every b in result.1 { queue.has(b) }
   claim every w in queue { result.0.has(w) or result.1.has(w) }
+  claim every at in 0..queue.size {
+    result.1.has(queue[at]) == depends_on(grants, queue, at, asker)
+  }
 
   var ahead = List<Waiter>(), behind = List<Waiter>()
   for at, waiter in queue {
@@ -132,6 +167,7 @@ fn split_around(
     invariant every a in ahead { queue[..at].has(a) }
     invariant every b in behind { queue[..at].has(b) }
     invariant every w in queue[..at] { ahead.has(w) or behind.has(w) }
+    invariant every i in 0..at { behind.has(queue[i]) == depends_on(grants, queue, i, asker) }
 
     // In a chain of waits, the link is the latest waiter, so look from the end.
     if grants.blocks(asker, waiter.lock)
