@@ -63,6 +63,28 @@ pub spec fn Locks.closes_cycle(
   }
 }
 
+spec fn comes_before(queue: [Waiter], first: Waiter, second: Waiter) -> Bool {
+  any at in 0..queue.size { queue[at] == second and queue[..at].has(first) }
+}
+
+// Of two conflicting requests that are in both queues, the same one comes first.
+spec fn keeps_turns(before: [Waiter], after: [Waiter]) -> Bool {
+  every j in 0..before.size {
+    every i in 0..j {
+      if before[i].lock.conflicts_with(before[j].lock) {
+        not comes_before(after, before[j], before[i])
+      }
+    }
+  }
+}
+
+// A new request has to let the waiter at this place go first.
+spec fn Locks.has_priority(self, at: Int, asker: TransactionId, lock: Lock) -> Bool {
+  0 <= at < @queue.size
+    and @queue[at].lock.conflicts_with(lock)
+    and not depends_on(@grants, @queue, at, asker)
+}
+
 pub spec fn has_no_repeats(ids: [TransactionId]) -> Bool {
   every j in 0..ids.size {
     every i in 0..j { ids[i] != ids[j] }
@@ -94,7 +116,9 @@ pub fn Locks.is_waiting(self, id: TransactionId) -> Bool { @queue.any(it => it.o
 pub fn Locks.request(edit self, asker: TransactionId, lock: Lock) -> Answer {
   require not @is_waiting(asker)
   claim every owner: TransactionId, kind: Kind, key: Int {
-    if (old @grants).holds(owner, kind, key) { @grants.holds(owner, kind, key) }
+    @grants.holds(owner, kind, key)
+      == ((old @grants).holds(owner, kind, key)
+        or (result is :granted and owner == asker and lock.covers(kind, key)))
   }
 
   claim if result is :granted {
@@ -111,6 +135,25 @@ pub fn Locks.request(edit self, asker: TransactionId, lock: Lock) -> Answer {
     (old self).closes_cycle(asker, lock, rival) and identical(self, old self)
   } else {
     every rival: TransactionId { not (old self).closes_cycle(asker, lock, rival) }
+  }
+
+  // A request only passes those who are waiting for its transaction anyway.
+  claim (result is :granted)
+    == ((every holder: TransactionId {
+      holder == asker or not (old @grants).is_in_way(holder, lock)
+    }) and every at in 0..(old @queue).size { not (old self).has_priority(at, asker, lock) })
+
+  claim keeps_turns(old @queue, @queue)
+  claim every at, earlier in old @queue {
+    if (old self).has_priority(at, asker, lock) {
+      not comes_before(@queue, Waiter { owner: asker, lock }, earlier)
+    }
+  }
+
+  // Only the asker joins the queue, and nobody leaves it.
+  claim every w: Waiter {
+    @queue.has(w)
+      == ((old @queue).has(w) or (result is :waits(_) and w == Waiter { owner: asker, lock }))
   }
 
   waiter = Waiter { owner: asker, lock }
@@ -155,6 +198,7 @@ fn split_around(
   claim every a in result.0 { queue.has(a) }
   claim every b in result.1 { queue.has(b) }
   claim every w in queue { result.0.has(w) or result.1.has(w) }
+  claim keeps_turns(queue, result.0) and keeps_turns(queue, result.1)
   claim every at in 0..queue.size {
     result.1.has(queue[at]) == depends_on(grants, queue, at, asker)
   }
@@ -167,6 +211,7 @@ fn split_around(
     invariant every a in ahead { queue[..at].has(a) }
     invariant every b in behind { queue[..at].has(b) }
     invariant every w in queue[..at] { ahead.has(w) or behind.has(w) }
+    invariant keeps_turns(queue, ahead) and keeps_turns(queue, behind)
     invariant every i in 0..at { behind.has(queue[i]) == depends_on(grants, queue, i, asker) }
 
     // In a chain of waits, the link is the latest waiter, so look from the end.
@@ -204,6 +249,16 @@ pub fn Locks.release(edit self, ended: TransactionId) -> List<TransactionId> {
     if result.has(w.owner) { @grants.holds_all(w.owner, w.lock) }
   }
 
+  // Conflicting requests are served in order.
+  claim keeps_turns(old @queue, @queue)
+  claim every at, later in old @queue {
+    every earlier in (old @queue)[..at] {
+      if earlier.owner != ended and earlier.lock.conflicts_with(later.lock) {
+        not result.has(later.owner)
+      }
+    }
+  }
+
   // Nobody gets a lock, or a place in the queue, that they didn't ask for.
   claim every w in @queue { (old @queue).has(w) }
   claim every owner: TransactionId, kind: Kind, key: Int {
@@ -236,6 +291,15 @@ pub fn Locks.release(edit self, ended: TransactionId) -> List<TransactionId> {
     invariant every w in @queue { waiters[..at].has(w) }
     invariant every j in at..waiters.size {
       every i in 0..j { may_precede(@grants, waiters[i], waiters[j]) }
+    }
+
+    invariant keeps_turns(waiters, @queue)
+    invariant every j in 0..at {
+      every earlier in waiters[..j] {
+        if earlier.owner != ended and earlier.lock.conflicts_with(waiters[j].lock) {
+          not woken.has(waiters[j].owner)
+        }
+      }
     }
 
     invariant has_no_repeats(woken)
