@@ -1,5 +1,7 @@
+import random
 import ./cases { Id }
 import ./grants { Kind }
+import ./lock_model { LockModel }
 
 fn reading(low: Id, high: Id) -> Lock { Lock { kind: :read_numbers, low, high } }
 
@@ -72,4 +74,31 @@ test "once those who aren't waiting end, everyone gets through" (moves: List<Mov
   }
 
   expect locks.queue.is_empty()
+}
+
+type Transactions = Int where 2 <= it <= 9
+
+test "every answer and wake-up matches a graph of waits" (seed: Int, transactions: Transactions) {
+  var rng = random.new(seed), locks = Locks.new(), model = LockModel.new()
+  for _ in 0..200 {
+    id = rng.below(transactions)
+    var ends = rng.below(6) == 0
+    if not ends and not locks.is_waiting(id) {
+      low = rng.below(5)
+      lock = Lock { kind: Kind.all[rng.below(4)], low, high: low + rng.below(3) }
+      verdict = model.request("{id}", lock)
+      match locks.request(id, lock) {
+        :granted => expect verdict == :proceeds
+        :waits(others) => expect verdict == :waits(Set.of(others.map(other => "{other}")))
+        :deadlock(rival) => {
+          expect verdict is :deadlock(rivals) and rivals.has("{rival}")
+          ends = true
+        }
+      }
+    }
+
+    if ends {
+      expect locks.release(id).map(woken => "{woken}").sorted() == model.release("{id}").sorted()
+    }
+  }
 }

@@ -1,5 +1,7 @@
 import random
 import ./cases { Id, Range, Status }
+import ./grants { Kind, Lock }
+import ./lock_model { LockModel, Verdict }
 import ./script { Action }
 import ./transcript
 
@@ -205,6 +207,61 @@ test "every result matches running the transactions alone, in commit order" (
   everything = Range { index: :number, low: 0, high: 99 }
   expect run.saved.search(everything) == stored.sorted_by(it => it.number)
   expect run.in_memory.search(everything) == run.saved.search(everything)
+}
+
+fn one_key(kind: Kind, key: Id) -> Lock { Lock { kind, low: key, high: key } }
+
+// The locks that NOTES.md gives an action, in turn, if its transaction sees these cases.
+fn locks_for(action: Action, view: [Case]) -> List<Lock> {
+  match action {
+    :begin | :commit | :abort => []
+    :search(Range { index: :number, low, high }) => [Lock { kind: :read_numbers, low, high }]
+    :search(Range { index: :parcel, low, high }) => [Lock { kind: :read_parcels, low, high }]
+    :change(change) => {
+      var after = copy view, locks: List<Lock> = [one_key(:write_numbers, change.number())]
+      if run_alone(edit after, action) != :changed(:done) { return locks }
+      for case in view + after {
+        if case.number == change.number() { locks.push(one_key(:write_parcels, case.parcel)) }
+      }
+
+      locks
+    }
+  }
+}
+
+test "clerks wait and lose deadlocks just when a graph of waits says so" (
+  seed: Int,
+  clerks: Clerks,
+) {
+  var model = LockModel.new(), stored = List<Case>(), done = Map<Text, List<Action>>()
+  for (step, event) in random_run(seed, clerks, spacing: 0).events {
+    expect (event is :queued) == model.is_waiting(step.clerk)
+    if event is :queued { continue }
+    if step.action is :begin { done[step.clerk] = [] }
+    expect (event is :skipped) == not done.has(step.clerk)
+    if event is :skipped { continue }
+
+    var view = copy stored, verdict = Verdict.proceeds
+    for action in done[step.clerk] { _ = run_alone(edit view, action) }
+    for lock in locks_for(step.action, view) {
+      if verdict is :proceeds { verdict = model.request(step.clerk, lock) }
+    }
+
+    match event {
+      :waits(others) => expect verdict == :waits(Set.of(others))
+      :deadlock(rival) => expect verdict is :deadlock(rivals) and rivals.has(rival)
+      else => {
+        expect verdict == :proceeds
+        done[step.clerk].push(step.action)
+      }
+    }
+
+    if event is :committed { stored = view }
+    if event is :committed | :aborted | :deadlock(_) {
+      _ = model.release(step.clerk)
+      _ = done.swap_remove(step.clerk)
+    }
+  }
 }
 
 test "every step gets one final result, in its clerk's order" (seed: Int, clerks: Clerks) {
