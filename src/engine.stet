@@ -32,6 +32,8 @@ pub type Engine {
     }
   }
 
+  claim every id, _ in @drafts { id < @next_id }
+
   // No phantoms: while a transaction is open, no committed case enters, leaves or changes in a
   // range that it has searched.
   claim every pub method {
@@ -44,6 +46,24 @@ pub type Engine {
 
   // Only a commit changes what's committed.
   claim every pub method except [commit] { identical(@committed, old @committed) }
+
+pub spec fn Engine.is_open(self, id: TransactionId) -> Bool { @drafts.has(id) }
+
+pub spec fn Engine.has_written(self, id: TransactionId, number: Id) -> Bool {
+  @drafts.get(id) is some(draft) and draft.touched.has(number)
+}
+
+// A transaction sees its own last write to a case, or else what's committed.
+pub spec fn Engine.view(self, id: TransactionId, number: Id) -> Case? {
+  if @has_written(id, number) { @drafts[id].cases.get(number) } else { @committed.get(number) }
+}
+
+// No other transaction has begun or ended, or had its writes changed.
+pub spec fn leaves_others_alone(before: Engine, after: Engine, id: TransactionId) -> Bool {
+  every other: TransactionId {
+    other == id or identical(after.drafts.get(other), before.drafts.get(other))
+  }
+}
 
 spec fn has_locked_parcel(grants: Grants, id: TransactionId, stored: Case?) -> Bool {
   if stored is some(case) { grants.holds(id, :write_parcels, case.parcel) }
@@ -95,6 +115,10 @@ pub fn Engine.is_running(self, id: TransactionId) -> Bool {
 }
 
 pub fn Engine.begin(edit self) -> TransactionId {
+  claim not (old self).is_open(result) and @is_open(result)
+  claim every number: Id { not @has_written(result, number) }
+  claim leaves_others_alone(old self, self, result)
+
   id = @next_id
   @next_id += 1
   @drafts[id] = Draft.new()
@@ -105,6 +129,26 @@ pub fn Engine.search(edit self, id: TransactionId, range: Range) -> List<Case> {
   require @is_running(id)
   claim if succeeds { @has_searched(id, range) }
 
+  // It finds just the cases in the range that this transaction sees.
+  claim if succeeds {
+    every case in result { range.covers(case) and @view(id, case.number) == case }
+  }
+
+  claim if succeeds {
+    every number: Id {
+      if @view(id, number) is some(case) and range.covers(case) {
+        any it in result { it == case }
+      }
+    }
+  }
+
+  claim leaves_others_alone(old self, self, id)
+  claim if fails Blocked.deadlock(_, _) {
+    not @is_open(id)
+  } else {
+    identical(@drafts, old @drafts)
+  }
+
   @acquire(id, Lock.to_read(range))
   @drafts[id].search(@committed, range)
 }
@@ -112,6 +156,27 @@ pub fn Engine.search(edit self, id: TransactionId, range: Range) -> List<Case> {
 // A change takes up to three locks, so it may wait more than once. It keeps those that it has.
 pub fn Engine.change(edit self, id: TransactionId, change: Change) -> Outcome {
   require @is_running(id)
+
+  // It does just what was asked, to the case as this transaction saw it.
+  spec seen = (old self).view(id, change.number())
+  claim if succeeds { result == change.outcome_over(seen) }
+  claim if succeeds { @locks.grants.holds(id, :write_numbers, change.number()) }
+  claim if succeeds and result is :done {
+    @has_written(id, change.number()) and change.turns(seen, @view(id, change.number()))
+  } else if fails Blocked.deadlock(_, _) {
+    not @is_open(id)
+  } else {
+    identical(@drafts, old @drafts)
+  }
+
+  claim every other: Id {
+    if succeeds and other != change.number() {
+      @has_written(id, other) == (old self).has_written(id, other)
+        and @view(id, other) == (old self).view(id, other)
+    }
+  }
+
+  claim leaves_others_alone(old self, self, id)
 
   // Even a change that's refused has seen whether the case exists, so it needs this lock.
   number = change.number()
@@ -125,11 +190,27 @@ pub fn Engine.change(edit self, id: TransactionId, change: Change) -> Outcome {
   // A search by parcel would notice the case leave one parcel, or arrive at another.
   if before is some(case) { @acquire(id, Lock.on_parcel(case.parcel)) }
   if write is :put(case) { @acquire(id, Lock.on_parcel(case.parcel)) }
-  prove write.number() == number and @locks.grants.holds(id, :write_numbers, number)
-  prove has_locked_parcel(@locks.grants, id, @committed.get(number))
-  prove has_locked_parcel(@locks.grants, id, write.leaves())
-  @drafts[id].apply(write)
+  @record(id, write)
   :done
+}
+
+// Puts a write in a transaction's draft, once it has all the locks for it.
+fn Engine.record(edit self, id: TransactionId, take write: Write) {
+  proved require @is_open(id) and @locks.grants.holds(id, :write_numbers, write.number())
+  proved require has_locked_parcel(@locks.grants, id, @view(id, write.number()))
+  proved require has_locked_parcel(@locks.grants, id, write.leaves())
+  claim identical(@committed, old @committed) and identical(@locks, old @locks)
+  claim @is_open(id) and leaves_others_alone(old self, self, id)
+  claim every number: Id {
+    if number == write.number() {
+      @has_written(id, number) and @view(id, number) == write.leaves()
+    } else {
+      @has_written(id, number) == (old self).has_written(id, number)
+        and @view(id, number) == (old self).view(id, number)
+    }
+  }
+
+  @drafts[id].apply(write)
 }
 
 // Passes the transaction's writes to `save`, and only then lets others see them. Returns the
@@ -142,12 +223,12 @@ pub fn Engine.commit<E>(
   require @is_running(id)
 
   // All of its writes take effect, or none, and nothing else changes.
-  claim if fails { identical(self, old self) }
+  claim if fails { identical(self, old self) } else { not @is_open(id) }
   claim if succeeds {
-    every number: Id {
-      @committed.get(number) == (old @drafts)[id].get(old @committed, number)
-    }
+    every number: Id { @committed.get(number) == (old self).view(id, number) }
   }
+
+  claim leaves_others_alone(old self, self, id)
 
   writes = @drafts[id].writes()
   if not writes.is_empty() { save(writes) }
@@ -185,6 +266,8 @@ pub fn Engine.commit<E>(
 // Ends a transaction, even one that's waiting, and drops whatever it hasn't committed. Returns the
 // waiters who can now repeat their operations.
 pub fn Engine.end(edit self, id: TransactionId) -> List<TransactionId> {
+  claim not @is_open(id) and leaves_others_alone(old self, self, id)
+
   _ = @drafts.swap_remove(id)
   @locks.release(id)
 }
@@ -192,10 +275,12 @@ pub fn Engine.end(edit self, id: TransactionId) -> List<TransactionId> {
 fn Engine.acquire(edit self, id: TransactionId, lock: Lock) {
   require @is_running(id)
   claim identical(@committed, old @committed)
-  claim if succeeds {
-    identical(@drafts, old @drafts) and @is_running(id) and every key: Int {
-      if lock.low <= key <= lock.high { @locks.grants.holds(id, lock.kind, key) }
-    }
+  claim if succeeds { @is_running(id) and @locks.grants.holds_all(id, lock) }
+  claim leaves_others_alone(old self, self, id)
+  claim if fails Blocked.deadlock(_, _) {
+    not @is_open(id)
+  } else {
+    identical(@drafts, old @drafts)
   }
 
   claim every owner: TransactionId, kind: Kind, key: Int {
@@ -218,11 +303,35 @@ pub fn Change.number(self) -> Id {
   }
 }
 
+spec fn Change.outcome_over(self, before: Case?) -> Outcome {
+  match self {
+    :add(_) => if before is none { :done } else { :already_exists }
+    :amend(_, _) | :delete(_) => if before is none { :no_such_case } else { :done }
+  }
+}
+
+// What a change that isn't refused makes of its case.
+spec fn Change.turns(self, before: Case?, after: Case?) -> Bool {
+  match self {
+    :add(case) => after == case
+    :delete(_) => after is none
+    :amend(_, field) => before is some(was)
+      and after is some(now)
+      and now.number == was.number
+      and now.parcel == (if field is :parcel(parcel) { parcel } else { was.parcel })
+      and now.status == (if field is :status(status) { status } else { was.status })
+      and now.title == (if field is :title(title) { title } else { was.title })
+  }
+}
+
 // Returns none if the change needs the case to exist and it doesn't, or the other way around.
 fn Change.write_over(self, before: Case?) -> Write? {
   claim if result is some(write) and (before is none or before?.number == @number()) {
     write.number() == @number()
   }
+
+  claim (result is not none) == (@outcome_over(before) is :done)
+  claim if result is some(write) { @turns(before, write.leaves()) }
 
   match self {
     :add(case) => if before is none { :put(case) } else { none }
