@@ -2,8 +2,8 @@
 // the locks last until the transaction ends. Nothing here touches the disk.
 import ./cases { Case, Cases, Id, Range, Status, Write }
 import ./draft { Draft }
-import ./grants { Grants, Kind, Lock, TransactionId }
-import ./locks { Locks }
+import ./grants { Grants, Kind, Lock, TransactionId, in_way_means_holding }
+import ./locks { Locks, has_no_repeats, someone_can_proceed }
 
 pub type Field = parcel(Id) | status(Status) | title(Text)
 
@@ -34,6 +34,13 @@ pub type Engine {
 
   claim every id, _ in @drafts { id < @next_id }
 
+  // A transaction that has ended has no lock and no request, so nobody can be waiting for it.
+  claim every id: TransactionId, kind: Kind, key: Int {
+    if @locks.grants.holds(id, kind, key) { @drafts.has(id) }
+  }
+
+  claim every waiter in @locks.queue { @drafts.has(waiter.owner) }
+
   // No phantoms: while a transaction is open, no committed case enters, leaves or changes in a
   // range that it has searched.
   claim every pub method {
@@ -49,6 +56,8 @@ pub type Engine {
 
 pub spec fn Engine.is_open(self, id: TransactionId) -> Bool { @drafts.has(id) }
 
+pub spec fn Engine.is_waiting(self, id: TransactionId) -> Bool { @locks.is_waiting(id) }
+
 pub spec fn Engine.has_written(self, id: TransactionId, number: Id) -> Bool {
   @drafts.get(id) is some(draft) and draft.touched.has(number)
 }
@@ -62,6 +71,38 @@ pub spec fn Engine.view(self, id: TransactionId, number: Id) -> Case? {
 pub spec fn leaves_others_alone(before: Engine, after: Engine, id: TransactionId) -> Bool {
   every other: TransactionId {
     other == id or identical(after.drafts.get(other), before.drafts.get(other))
+  }
+}
+
+// `woken` lists the other transactions that have stopped waiting, once each, and none has started.
+pub spec fn wakes(
+  before: Engine,
+  after: Engine,
+  id: TransactionId,
+  woken: [TransactionId],
+) -> Bool {
+  has_no_repeats(woken) and not woken.has(id) and every other: TransactionId {
+    if woken.has(other) {
+      before.is_waiting(other) and not after.is_waiting(other)
+    } else {
+      other == id or after.is_waiting(other) == before.is_waiting(other)
+    }
+  }
+}
+
+// It never happens that all the open transactions are waiting.
+pub proof fn someone_is_running(engine: Engine, id: TransactionId) {
+  require engine.is_open(id)
+  claim any other: TransactionId { engine.is_open(other) and not engine.is_waiting(other) }
+
+  if engine.is_waiting(id) {
+    someone_can_proceed(engine.locks)
+    spec wanted = engine.locks.queue[0].lock
+    prove every holder: TransactionId {
+      if engine.locks.grants.is_in_way(holder, wanted) { engine.is_open(holder) }
+    } by {
+      in_way_means_holding(engine.locks.grants, holder, wanted)
+    }
   }
 }
 
@@ -117,7 +158,7 @@ pub fn Engine.is_running(self, id: TransactionId) -> Bool {
 pub fn Engine.begin(edit self) -> TransactionId {
   claim not (old self).is_open(result) and @is_open(result)
   claim every number: Id { not @has_written(result, number) }
-  claim leaves_others_alone(old self, self, result)
+  claim leaves_others_alone(old self, self, result) and identical(@locks, old @locks)
 
   id = @next_id
   @next_id += 1
@@ -149,6 +190,14 @@ pub fn Engine.search(edit self, id: TransactionId, range: Range) -> List<Case> {
     identical(@drafts, old @drafts)
   }
 
+  claim if fails Blocked.deadlock(_, woken) {
+    wakes(old self, self, id, woken)
+  } else {
+    wakes(old self, self, id, [])
+  }
+
+  claim @is_waiting(id) == fails Blocked.waits(_)
+
   @acquire(id, Lock.to_read(range))
   @drafts[id].search(@committed, range)
 }
@@ -177,6 +226,13 @@ pub fn Engine.change(edit self, id: TransactionId, change: Change) -> Outcome {
   }
 
   claim leaves_others_alone(old self, self, id)
+  claim if fails Blocked.deadlock(_, woken) {
+    wakes(old self, self, id, woken)
+  } else {
+    wakes(old self, self, id, [])
+  }
+
+  claim @is_waiting(id) == fails Blocked.waits(_)
 
   // Even a change that's refused has seen whether the case exists, so it needs this lock.
   number = change.number()
@@ -229,6 +285,7 @@ pub fn Engine.commit<E>(
   }
 
   claim leaves_others_alone(old self, self, id)
+  claim if succeeds { wakes(old self, self, id, result) }
 
   writes = @drafts[id].writes()
   if not writes.is_empty() { save(writes) }
@@ -267,6 +324,7 @@ pub fn Engine.commit<E>(
 // waiters who can now repeat their operations.
 pub fn Engine.end(edit self, id: TransactionId) -> List<TransactionId> {
   claim not @is_open(id) and leaves_others_alone(old self, self, id)
+  claim wakes(old self, self, id, result)
 
   _ = @drafts.swap_remove(id)
   @locks.release(id)
@@ -288,6 +346,14 @@ fn Engine.acquire(edit self, id: TransactionId, lock: Lock) {
       @locks.grants.holds(owner, kind, key)
     }
   }
+
+  claim if fails Blocked.deadlock(_, woken) {
+    wakes(old self, self, id, woken)
+  } else {
+    wakes(old self, self, id, [])
+  }
+
+  claim @is_waiting(id) == fails Blocked.waits(_)
 
   match @locks.request(id, lock) {
     :granted => {}

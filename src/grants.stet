@@ -71,6 +71,13 @@ pub spec fn Grants.is_in_way(self, owner: TransactionId, lock: Lock) -> Bool {
   }
 }
 
+// Being in the way of a lock means holding a key of its range, with a kind that clashes.
+pub proof fn in_way_means_holding(grants: Grants, owner: TransactionId, lock: Lock) {
+  claim grants.is_in_way(owner, lock) == any kind: Kind, key: Int {
+    grants.holds(owner, kind, key) and clash(kind, lock.kind) and lock.low <= key <= lock.high
+  }
+}
+
 spec fn obstructs(kind: Kind, keys: KeySet, lock: Lock) -> Bool {
   clash(kind, lock.kind) and any key: Int { lock.low <= key <= lock.high and keys.has(key) }
 }

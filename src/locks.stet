@@ -108,6 +108,20 @@ pub proof fn someone_can_proceed(locks: Locks) {
   }
 }
 
+proof fn held_lock_is_uncontested(held: Grants, owner: TransactionId, lock: Lock) {
+  require held.holds_all(owner, lock)
+  claim every other: TransactionId { other == owner or not held.is_in_way(other, lock) } by {
+    grants.in_way_means_holding(held, other, lock)
+  }
+
+  claim every wanted: Lock {
+    if wanted.conflicts_with(lock) { held.is_in_way(owner, wanted) }
+  } by {
+    prove held.holds(owner, lock.kind, max(lock.low, wanted.low))
+    grants.in_way_means_holding(held, owner, wanted)
+  }
+}
+
 pub fn Locks.new() -> Locks { Locks { grants: Grants.new(), queue: [] } }
 
 pub fn Locks.is_waiting(self, id: TransactionId) -> Bool { @queue.any(it => it.owner == id) }
@@ -128,6 +142,11 @@ pub fn Locks.request(edit self, asker: TransactionId, lock: Lock) -> Answer {
   // Work in other ranges carries on.
   claim if not is_held_up(old @grants, old @queue, Waiter { owner: asker, lock }) {
     result is :granted
+  }
+
+  // A waiter who is woken asks again, and doesn't go back in the queue.
+  claim if (old @grants).holds_all(asker, lock) { result is :granted } by {
+    held_lock_is_uncontested(old @grants, asker, lock)
   }
 
   // It's a deadlock just when waiting would close a cycle, and the rival is in that cycle.
