@@ -51,6 +51,16 @@ pub type Engine {
     }
   }
 
+  // Nor does a case that it has tried to change, so a refusal stays true and no update is lost.
+  claim every pub method {
+    every id: TransactionId, number: Id {
+      if (old @locks).grants.holds(id, :write_numbers, number) and @is_open(id) {
+        @locks.grants.holds(id, :write_numbers, number)
+          and @committed.get(number) == (old @committed).get(number)
+      }
+    }
+  }
+
   // Only a commit changes what's committed.
   claim every pub method except [commit] { identical(@committed, old @committed) }
 
@@ -104,6 +114,10 @@ pub proof fn someone_is_running(engine: Engine, id: TransactionId) {
       in_way_means_holding(engine.locks.grants, holder, wanted)
     }
   }
+}
+
+spec fn has_gained(before: Engine, after: Engine, id: TransactionId, kind: Kind, key: Int) -> Bool {
+  after.locks.grants.holds(id, kind, key) and not before.locks.grants.holds(id, kind, key)
 }
 
 spec fn has_locked_parcel(grants: Grants, id: TransactionId, stored: Case?) -> Bool {
@@ -198,6 +212,13 @@ pub fn Engine.search(edit self, id: TransactionId, range: Range) -> List<Case> {
 
   claim @is_waiting(id) == fails Blocked.waits(_)
 
+  // Work in other ranges doesn't hold it up, and it locks nothing there.
+  claim if fails { (old @locks).is_contested(id, Lock.to_read(range)) }
+  claim if fails Blocked.deadlock(_, _) { Engine.acquire failed Blocked.deadlock(_, _) }
+  claim every kind: Kind, key: Int {
+    if has_gained(old self, self, id, kind, key) { Lock.to_read(range).covers(kind, key) }
+  }
+
   @acquire(id, Lock.to_read(range))
   @drafts[id].search(@committed, range)
 }
@@ -233,6 +254,20 @@ pub fn Engine.change(edit self, id: TransactionId, change: Change) -> Outcome {
   }
 
   claim @is_waiting(id) == fails Blocked.waits(_)
+
+  // Work on other keys doesn't hold it up, and it locks none of them.
+  claim if fails Blocked.deadlock(_, _) { Engine.acquire failed Blocked.deadlock(_, _) }
+  claim if fails {
+    any lock: Lock {
+      change.needs(seen, lock) and (old @locks).is_contested(id, lock)
+    }
+  }
+
+  claim every kind: Kind, key: Int {
+    if has_gained(old self, self, id, kind, key) {
+      any lock: Lock { change.needs(seen, lock) and lock.covers(kind, key) }
+    }
+  }
 
   // Even a change that's refused has seen whether the case exists, so it needs this lock.
   number = change.number()
@@ -354,6 +389,18 @@ fn Engine.acquire(edit self, id: TransactionId, lock: Lock) {
   }
 
   claim @is_waiting(id) == fails Blocked.waits(_)
+  claim if fails {
+    (old @locks).is_contested(id, lock)
+  } else {
+    every wanted: Lock {
+      @locks.is_contested(id, wanted) == (old @locks).is_contested(id, wanted)
+    }
+  }
+
+  claim if fails Blocked.deadlock(rival, _) { (old @locks).closes_cycle(id, lock, rival) }
+  claim every kind: Kind, key: Int {
+    if has_gained(old self, self, id, kind, key) { lock.covers(kind, key) }
+  }
 
   match @locks.request(id, lock) {
     :granted => {}
@@ -388,6 +435,14 @@ spec fn Change.turns(self, before: Case?, after: Case?) -> Bool {
       and now.status == (if field is :status(status) { status } else { was.status })
       and now.title == (if field is :title(title) { title } else { was.title })
   }
+}
+
+// The lock is on just the case's number, its old parcel or its new one.
+spec fn Change.needs(self, before: Case?, lock: Lock) -> Bool {
+  lock == Lock.on_number(@number())
+    or (before is some(was) and lock == Lock.on_parcel(was.parcel))
+    or (self is :add(case) and lock == Lock.on_parcel(case.parcel))
+    or (self is :amend(_, :parcel(parcel)) and lock == Lock.on_parcel(parcel))
 }
 
 // Returns none if the change needs the case to exist and it doesn't, or the other way around.

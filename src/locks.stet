@@ -34,6 +34,11 @@ spec fn is_held_up(grants: Grants, ahead: [Waiter], waiter: Waiter) -> Bool {
     })
 }
 
+// Someone else holds a conflicting lock, or is waiting for one.
+pub spec fn Locks.is_contested(self, asker: TransactionId, lock: Lock) -> Bool {
+  is_held_up(@grants, @queue, Waiter { owner: asker, lock })
+}
+
 spec fn all_held_up(grants: Grants, queue: [Waiter]) -> Bool {
   every at in 0..queue.size { is_held_up(grants, queue[..at], queue[at]) }
 }
@@ -140,8 +145,11 @@ pub fn Locks.request(edit self, asker: TransactionId, lock: Lock) -> Answer {
   }
 
   // Work in other ranges carries on.
-  claim if not is_held_up(old @grants, old @queue, Waiter { owner: asker, lock }) {
-    result is :granted
+  claim if not (old self).is_contested(asker, lock) { result is :granted }
+  claim if result is :granted {
+    every wanted: Lock {
+      @is_contested(asker, wanted) == (old self).is_contested(asker, wanted)
+    }
   }
 
   // A waiter who is woken asks again, and doesn't go back in the queue.
