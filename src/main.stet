@@ -26,8 +26,12 @@ fn show(step: Step, event: Event) {
 
 // Each line runs as soon as it's read, so another program can hold a conversation over a pipe.
 fn play(edit input: io.Reader, edit sessions: Sessions, edit log: Journal) {
+  proved require sessions.is_settled()
+
   var line_number = 0
   while (input.read_line() catch e { fail Failure.unreadable_script(e) }) is some(line) {
+    invariant sessions.is_settled()
+
     line_number += 1
     step =
       (script.parse(line) catch e { fail Failure.bad_line(line_number, e.message) }) else continue

@@ -35,8 +35,32 @@ pub type Sessions {
   // Those who are between a begin and its end in the script's text, whatever has run so far.
   begun: Set<Text>,
 }
+  // Each open transaction belongs to just one clerk.
+  claim @clerks.is_valid()
+  claim every id: TransactionId { @clerks.has(id) == @engine.is_open(id) }
+  claim every id: TransactionId, clerk: Text {
+    (@clerks.get(id) == clerk) == (@sessions.get(clerk)?.id == id)
+  }
+  claim every clerk, session in @sessions {
+    every step in session.pending { step.clerk == clerk }
+  }
+
+spec fn Sessions.has_steps(self, clerk: Text) -> Bool {
+  @sessions.get(clerk) is some(session) and not session.pending.is_empty()
+}
+
+spec fn Sessions.is_waiting(self, clerk: Text) -> Bool {
+  @sessions.get(clerk)?.id is some(id) and @engine.is_waiting(id)
+}
+
+// No wake-up has been lost: a clerk has steps left to run just while waiting for a lock.
+pub spec fn Sessions.is_settled(self) -> Bool {
+  every clerk: Text { @has_steps(clerk) == @is_waiting(clerk) }
+}
 
 pub fn Sessions.new(take committed: Cases) -> Sessions {
+  claim result.is_settled()
+
   Sessions {
     engine: Engine.new(committed),
     sessions: Map(),
@@ -52,6 +76,9 @@ pub fn Sessions.submit<E>(
   save: fn([Write]) fails E,
   report: fn(Step, Event) fails E,
 ) {
+  proved require @is_settled()
+  claim if succeeds { @is_settled() }
+
   @check_order(step)
   clerk = copy step.clerk
   edit session = @sessions.get_or_insert(clerk, Session {})
@@ -64,7 +91,18 @@ pub fn Sessions.submit<E>(
 // Ends the script, as if the idle clerks went home one by one, oldest transaction first. Those who
 // waited for them carry on, and commit if the script says so.
 pub fn Sessions.finish<E>(edit self, save: fn([Write]) fails E, report: fn(Step, Event) fails E) {
+  proved require @is_settled()
+  claim if succeeds {
+    every clerk: Text { not @has_steps(clerk) }
+  }
+
+  claim if succeeds {
+    every id: TransactionId { not @engine.is_open(id) }
+  }
+
   while not @clerks.is_empty() {
+    invariant @is_settled()
+
     idle = @clerks.pairs().first_where(((_, clerk)) => @sessions[clerk].pending.is_empty())
     clerk = copy (idle else panic("someone isn't waiting, since waits have no cycle")).1
     text = "{clerk} (still open at the end of the script)"
@@ -90,13 +128,33 @@ fn Sessions.run_ready<E>(
   save: fn([Write]) fails E,
   report: fn(Step, Event) fails E,
 ) {
+  proved require not @is_waiting(first)
+  proved require every clerk: Text { clerk == first or @has_steps(clerk) == @is_waiting(clerk) }
+  claim if succeeds { @is_settled() }
+
   var ready = Deque<Text>()
   ready.push_back(first)
   while ready.pop_front() is some(clerk) {
+    invariant every other: Text {
+      if @is_waiting(other) {
+        @has_steps(other)
+      } else {
+        not @has_steps(other) or ready.items().has(other)
+      }
+    }
+
     while @sessions[clerk].pending.pop_front() is some(step) {
+      invariant every other: Text {
+        if @is_waiting(other) {
+          @has_steps(other)
+        } else {
+          not @has_steps(other) or other == clerk or ready.items().has(other)
+        }
+      }
+
       (event, woken) = @attempt(step, save)
       report(step, event)
-      for id in woken { ready.push_back(@clerk_of(id)) }
+      @add_woken(edit ready, woken)
       if event is :waits(_) {
         @sessions[clerk].pending.push_front(step)
         break
@@ -107,12 +165,29 @@ fn Sessions.run_ready<E>(
   }
 }
 
+fn Sessions.add_woken(self, edit ready: Deque<Text>, woken: [TransactionId]) {
+  claim every clerk in old ready { ready.items().has(clerk) }
+  claim every id in woken { @clerks.get(id) is some(clerk) and ready.items().has(clerk) }
+
+  for id in woken { ready.push_back(clerk_of(@clerks, id)) }
+}
+
 // Also returns the transactions that the step has woken.
 fn Sessions.attempt<E>(
   edit self,
   step: Step,
   save: fn([Write]) fails E,
 ) -> (Event, List<TransactionId>) {
+  claim every clerk: Text { @has_steps(clerk) == (old self).has_steps(clerk) }
+  claim if succeeds { @is_waiting(step.clerk) == (result.0 is :waits(_)) }
+  claim if succeeds {
+    every clerk: Text {
+      if clerk != step.clerk and @is_waiting(clerk) != (old self).is_waiting(clerk) {
+        not @is_waiting(clerk) and any freed in result.1 { @clerks.get(freed) == clerk }
+      }
+    }
+  }
+
   id = @sessions[step.clerk].id else {
     if step.action is not :begin { return (:skipped, []) }
     new_id = @engine.begin()
@@ -134,8 +209,8 @@ fn Sessions.attempt<E>(
     }
   } catch Blocked(blocked) {
     match blocked {
-      :waits(others) => (:waits(Set.of(others.sorted()).map(other => @clerk_of(other))), [])
-      :deadlock(rival, freed) => (:deadlock(@clerk_of(rival)), freed)
+      :waits(others) => (:waits(Set.of(others.sorted()).map(other => clerk_of(@clerks, other))), [])
+      :deadlock(rival, freed) => (:deadlock(clerk_of(@clerks, rival)), freed)
     }
   }
 
@@ -147,6 +222,6 @@ fn Sessions.attempt<E>(
   (event, woken)
 }
 
-fn Sessions.clerk_of(self, id: TransactionId) -> Text {
-  copy @clerks.get(id) else panic("every open transaction has a clerk")
+fn clerk_of(clerks: sorted.SortedMap<TransactionId, Text>, id: TransactionId) -> Text {
+  copy clerks.get(id) else panic("every open transaction has a clerk")
 }
