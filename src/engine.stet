@@ -77,6 +77,18 @@ pub spec fn Engine.view(self, id: TransactionId, number: Id) -> Case? {
   if @has_written(id, number) { @drafts[id].cases.get(number) } else { @committed.get(number) }
 }
 
+// These are the transaction's last writes to each case: all of them, and nobody else's.
+pub spec fn Engine.has_writes(self, id: TransactionId, writes: [Write]) -> Bool {
+  (every write in writes {
+    @has_written(id, write.number()) and write.leaves() == @view(id, write.number())
+  })
+    and every number: Id {
+      if @has_written(id, number) {
+        any write in writes { write.number() == number }
+      }
+    }
+}
+
 // No other transaction has begun or ended, or had its writes changed.
 pub spec fn leaves_others_alone(before: Engine, after: Engine, id: TransactionId) -> Bool {
   every other: TransactionId {
@@ -322,8 +334,17 @@ pub fn Engine.commit<E>(
   claim leaves_others_alone(old self, self, id)
   claim if succeeds { wakes(old self, self, id, result) }
 
+  // It saves just this transaction's writes, in one call, and only succeeds if that does.
+  claim before call_save(saved, _) { (old self).has_writes(id, saved) }
+  claim call_save.calls.size <= 1
+  claim if succeeds {
+    (old self).has_writes(id, []) or call_save returned _
+  } else {
+    call_save failed
+  }
+
   writes = @drafts[id].writes()
-  if not writes.is_empty() { save(writes) }
+  if not writes.is_empty() { call_save(writes, save) }
   @committed.apply_all(writes)
   spec mine = @drafts[id]
   prove every number: Int {
@@ -354,6 +375,9 @@ pub fn Engine.commit<E>(
   _ = @drafts.swap_remove(id)
   @locks.release(id)
 }
+
+// Claims can name the calls of a function, but not those of a parameter.
+fn call_save<E>(writes: [Write], save: fn([Write]) fails E) { save(writes) }
 
 // Ends a transaction, even one that's waiting, and drops whatever it hasn't committed. Returns the
 // waiters who can now repeat their operations.

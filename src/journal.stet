@@ -88,6 +88,13 @@ fn start_log(folder: Path, cases: Cases) -> Extent {
 
 // Returns once the writes will survive a power cut. If it fails, all or none of them were saved.
 pub fn Journal.append(edit self, writes: [Write]) {
+  // It adds one frame, which holds just these writes, and then syncs it.
+  claim if succeeds {
+    @log.added == (old @log).added + log_format.frame((old @extent).id, (old @extent).end, writes)
+      and @log.synced_size == @log.size
+      and @extent == Extent { ..old @extent, end: @log.size }
+  }
+
   claim if succeeds { io.Appender.add returned _ }
   claim if succeeds {
     after io.Appender.add(_, _) returned _ { io.Appender.sync returned _ }

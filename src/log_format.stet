@@ -73,6 +73,13 @@ fn body_at(log: [u8], id: u64, at: Size) -> [u8]? {
   if head.le32(8) == crc.crc32c(0, body) { body } else { none }
 }
 
+// A frame that's whole and in its place reads back as its writes, whatever is around it.
+pub proof fn frame_reads_back(log: [u8], id: u64, at: Size, writes: List<Write>) {
+  claim if appears_at(log, frame(id, at, writes), at) {
+    body_at(log, id, at) is some(body) and bytes.try_decode<Batch>(body) == Batch { writes }
+  }
+}
+
 fn read_header(log: [u8]) -> (u64, Size)? {
   header = try log.slice(0, header_size)
   if header.le32(32) != crc.crc32c(0, header[..32]) { return none }
