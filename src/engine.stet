@@ -343,9 +343,12 @@ pub fn Engine.commit<E>(
     call_save failed
   }
 
+  claim before publish(_, published) { (old self).has_writes(id, published) }
+  claim if succeeds { publish returned _ }
+
   writes = @drafts[id].writes()
   if not writes.is_empty() { call_save(writes, save) }
-  @committed.apply_all(writes)
+  publish(edit @committed, writes)
   spec mine = @drafts[id]
   prove every number: Int {
     if number >= 0 and mine.touched.has(number) {
@@ -378,6 +381,9 @@ pub fn Engine.commit<E>(
 
 // Claims can name the calls of a function, but not those of a parameter.
 fn call_save<E>(writes: [Write], save: fn([Write]) fails E) { save(writes) }
+
+// The moment that a commit takes effect. A rule in main.stet says what has to come before it.
+fn publish(edit committed: Cases, take writes: List<Write>) { committed.apply_all(writes) }
 
 // Ends a transaction, even one that's waiting, and drops whatever it hasn't committed. Returns the
 // waiters who can now repeat their operations.
@@ -426,7 +432,12 @@ fn Engine.acquire(edit self, id: TransactionId, lock: Lock) {
     if has_gained(old self, self, id, kind, key) { lock.covers(kind, key) }
   }
 
-  match @locks.request(id, lock) {
+  answer = @locks.request(id, lock)
+  prove every other: TransactionId {
+    @is_waiting(other) == ((old self).is_waiting(other) or (other == id and answer is :waits(_)))
+  }
+
+  match answer {
     :granted => {}
     :waits(others) => fail Blocked.waits(others)
     :deadlock(rival) => fail Blocked.deadlock(rival, @end(id))

@@ -2,6 +2,7 @@
 import cli
 import io
 import system
+import ./engine { Engine }
 import ./journal { Journal, OpenError }
 import ./script { Step, SyntaxError }
 import ./sessions { Event, OrderError, Sessions }
@@ -16,6 +17,30 @@ type Command =
 Command is cli.Cli
 
 type Failure = bad_line(number: Int, message: Text) | unreadable_script(io.Error)
+
+// A step is only acknowledged straight after its own commit.
+claim before show(step, event) {
+  if event is :committed {
+    last Sessions.attempt(_, attempted, _) returned (:committed, _) and attempted == step
+  }
+}
+
+// A commit only takes effect once it has appended its own writes to the log.
+claim before engine.publish(_, writes) inside Engine.commit {
+  writes.is_empty() or Journal.append(writes: writes) returned _
+}
+
+// Only a commit appends to the log, and just once.
+claim before Journal.append(_, _) inside Engine.commit { Journal.append never called }
+
+// Only the journal changes files.
+claim never uses files except [
+  files.read,
+  journal.open,
+  Journal.append,
+  Journal.compact,
+  Journal.close,
+]
 
 fn show(step: Step, event: Event) {
   for line in transcript.lines(step, event) { Console.print(line) }

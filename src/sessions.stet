@@ -38,12 +38,19 @@ pub type Sessions {
   // Each open transaction belongs to just one clerk.
   claim @clerks.is_valid()
   claim every id: TransactionId { @clerks.has(id) == @engine.is_open(id) }
-  claim every id: TransactionId, clerk: Text {
-    (@clerks.get(id) == clerk) == (@sessions.get(clerk)?.id == id)
-  }
+  claim are_inverse(@clerks, @sessions)
   claim every clerk, session in @sessions {
     every step in session.pending { step.clerk == clerk }
   }
+
+spec fn are_inverse(
+  clerks: sorted.SortedMap<TransactionId, Text>,
+  sessions: Map<Text, Session>,
+) -> Bool {
+  every id: TransactionId, clerk: Text {
+    (clerks.get(id) == clerk) == (sessions.get(clerk)?.id == id)
+  }
+}
 
 spec fn Sessions.has_steps(self, clerk: Text) -> Bool {
   @sessions.get(clerk) is some(session) and not session.pending.is_empty()
@@ -135,6 +142,7 @@ fn Sessions.run_ready<E>(
   var ready = Deque<Text>()
   ready.push_back(first)
   while ready.pop_front() is some(clerk) {
+    invariant are_inverse(@clerks, @sessions)
     invariant every other: Text {
       if @is_waiting(other) {
         @has_steps(other)
@@ -144,6 +152,7 @@ fn Sessions.run_ready<E>(
     }
 
     while @sessions[clerk].pending.pop_front() is some(step) {
+      invariant are_inverse(@clerks, @sessions)
       invariant every other: Text {
         if @is_waiting(other) {
           @has_steps(other)
@@ -186,6 +195,15 @@ fn Sessions.attempt<E>(
         not @is_waiting(clerk) and any freed in result.1 { @clerks.get(freed) == clerk }
       }
     }
+  }
+
+  // A step only counts as committed if the engine has committed that clerk's own transaction.
+  claim if succeeds and result.0 is :committed {
+    (old @sessions).get(step.clerk)?.id is some(own) and Engine.commit(id: own) returned _
+  }
+
+  claim before Engine.commit(_, saved, _) {
+    step.action is :commit and (old @sessions).get(step.clerk)?.id == saved
   }
 
   id = @sessions[step.clerk].id else {
