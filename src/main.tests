@@ -3,6 +3,7 @@ import server/scenarios {
   CommandResult, becomes_true, check_all_or_nothing, check_concurrent, power_loss, read_file_bytes,
   run_command, start_command, write_file,
 }
+import ./log_format
 
 const two_clerks: [u8] = embed "../examples/two-clerks.txt"
 const add_bakery = "ann begin\nann add 1 parcel 105 open Bakery\nann commit\n"
@@ -15,6 +16,8 @@ fn listed() -> Text {
   expect result.exit_code == 0 and result.stderr == ""
   result.stdout
 }
+
+fn read_log() -> List<u8> { read_file_bytes("db/cases.log") else panic("there's no log") }
 
 fn failure(exit_code: Int, message: Str) -> CommandResult {
   CommandResult { exit_code, stderr: "caselock: {message}\n" }
@@ -72,7 +75,7 @@ test "a missing script or database is reported, and nothing is created" with sce
 test "a damaged log is refused" with scenarios {
   with_tool(() => {
     _ = run_command("run db", input: add_bakery)
-    var log = read_file_bytes("db/cases.log") else panic("there's no log")
+    var log = read_log()
     log[log.size - 1] ^= 1
     write_file("db/cases.log", log)
     expect run_command("list db") == failure(3, "cases.log is damaged at byte 36")
@@ -103,9 +106,7 @@ test "a title can't send control characters to the terminal" with scenarios {
   })
 }
 
-fn log_size() -> Int {
-  (read_file_bytes("db/cases.log") else panic("there's no log")).size
-}
+fn log_size() -> Int { read_log().size }
 
 test "compact drops what was deleted, and keeps the rest" with scenarios {
   with_tool(() => {
@@ -161,7 +162,7 @@ test "whatever fails, compaction loses nothing" with scenarios {
 test "whatever fails, recovery from a torn commit loses nothing" with scenarios {
   with_tool(() => {
     _ = run_command("run db", input: add_bakery)
-    log = read_file_bytes("db/cases.log") else panic("there's no log")
+    log = read_log()
     write_file("db/cases.log", log + "half of a frame".bytes)
     simulate(() => { _ = run_command("list db") })
     expect listed() == bakery
@@ -170,19 +171,67 @@ test "whatever fails, recovery from a torn commit loses nothing" with scenarios 
   })
 }
 
+// The next run recovers and commits, and what it leaves has to outlast a power cut too.
+fn expect_recovery_to(allowed: [Text]) {
+  expect run_command("run db", input: "c begin\nc add 5 parcel 5 open\nc commit").exit_code == 0
+  seen = listed()
+  expect allowed.any(it => seen == "{it}case 5 parcel 5 open\n")
+  power_loss()
+  expect listed() == seen
+}
+
 test "whatever fails, even in a new database, what was acknowledged is kept" with scenarios {
   states: List<Text> = ["", bakery, "case 1 parcel 106 open Bakery\ncase 2 parcel 105 open Mill\n"]
   with_tool(() => {
     result = simulate(() => run_command("run db", input: "{add_bakery}{move_and_add}"))
     acknowledged = result.stdout.count("-> committed")
     if result.exit_code == 0 { expect acknowledged == 2 }
+    expect_recovery_to(states[acknowledged..].first_items(2))
+  })
+}
 
-    // The next run recovers and commits, and what it leaves has to outlast a power cut too.
-    expect run_command("run db", input: "c begin\nc add 5 parcel 5 open\nc commit").exit_code == 0
-    seen = listed()
-    expect states[acknowledged..].first_items(2).any(it => seen == "{it}case 5 parcel 5 open\n")
-    power_loss()
-    expect listed() == seen
+test "whatever fails as a run compacts by itself, what was acknowledged is kept" with scenarios {
+  // The first title leaves the log just short of a compaction, and the second makes one due.
+  (first_title, second_title) = ("x".repeat((1 << 20) - 500), "y".repeat(1000))
+
+  // When Ann commits, Bob has written, Cyd is waiting for him, and Dee will never commit.
+  steps = """
+    bob begin
+    bob add 2 parcel 7 open Mill
+    cyd begin
+    cyd change 2 parcel 8
+    cyd commit
+    dee begin
+    dee add 9 parcel 9 open Uncommitted
+    ann begin
+    ann add 3 parcel 3 open {second_title}
+    ann delete 1
+    ann commit
+    bob commit
+    """
+
+  anns_case = "case 3 parcel 3 open {second_title}\n"
+  states: List<Text> = [
+    "case 1 parcel 1 open {first_title}\n",
+    anns_case,
+    "case 2 parcel 7 open Mill\n{anns_case}",
+    "case 2 parcel 8 open Mill\n{anns_case}",
+  ]
+
+  loses_power_afterward = each(false, true)
+  with_tool(() => {
+    _ = run_command("run db", input: "a begin\na add 1 parcel 1 open {first_title}\na commit")
+    expect log_size() > first_title.size
+    result = simulate(() => run_command("run db", input: steps))
+    acknowledged = result.stdout.count("-> committed")
+    if result.exit_code == 0 {
+      // It did compact, and there were commits after that.
+      extent = log_format.replay(read_log()).extent
+      expect acknowledged == 3 and extent.snapshot_end < extent.end < 2000
+    }
+
+    if loses_power_afterward { power_loss() }
+    expect_recovery_to(states[acknowledged..].first_items(2))
   })
 }
 
