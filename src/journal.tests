@@ -87,3 +87,66 @@ test "nothing is built on a commit whose sync failed" {
   Disk.restart(each(0..6))
   expect stored_numbers() == seen and (seen == [1, 3] or seen == [1, 2, 3])
 }
+
+type Small = Int where 0 <= it <= 3
+type Changes = Int where 0 <= it <= 24
+type Work = commit(added: Small, removed: Small) | compact
+type Trouble = power_cut(after: Changes) | failing_disk(after: Changes)
+type Ending = closed | killed | powered_off(seed: Int)
+
+// One run of the program, which stops at its first failure.
+data Run { work: List<Work>, trouble: Trouble?, ending: Ending }
+
+type Runs = List<Run> where it.size <= 6
+
+// Each case's parcel is the commit that wrote it, so a stale case can't pass for a later one.
+fn parcels_of(cases: Cases) -> Map<Int, Int> {
+  var parcels = Map<Int, Int>()
+  cases.each(case => parcels[case.number] = case.parcel)
+  parcels
+}
+
+test "any mix of commits, compactions and crashes keeps just what it should" (runs: Runs) {
+  Disk.garbles_torn_writes = true
+
+  // A commit that failed may or may not be found, but once a run has opened the log, that's
+  // settled.
+  var possible: List<Map<Int, Int>> = [Map()], serial: Id = 0
+  for run in runs {
+    if run.trouble is :power_cut(after) { Disk.power_loss_after = after }
+    if run.trouble is :failing_disk(after) { Disk.failing_changes = [after] }
+    {
+      var (journal, cases) = open("db", may_create: true)
+      expect possible.has(parcels_of(cases))
+      possible = [parcels_of(cases)]
+      for work in run.work {
+        :commit(added, removed) = work else {
+          journal.compact(cases)
+          continue
+        }
+
+        serial += 1
+        case = Case { number: added, parcel: serial, status: :open, title: "x".repeat(700) }
+        writes: List<Write> = [:remove(removed), :put(case)]
+        cases.apply_all(writes)
+        possible.push(parcels_of(cases))
+        journal.append(writes)
+        possible = [parcels_of(cases)]
+      }
+
+      if run.ending is :closed { journal.close() }
+    } catch io.Error(_) {
+      expect run.trouble is not none
+    }
+
+    Disk.failing_changes = []
+    if run.ending is :powered_off(seed) {
+      Disk.restart(seed)
+    } else if run.trouble is :power_cut(seed) {
+      Disk.restart(seed)
+    }
+  }
+
+  (_, cases) = open("db", may_create: true)
+  expect possible.has(parcels_of(cases))
+}
