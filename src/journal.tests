@@ -88,6 +88,37 @@ test "nothing is built on a commit whose sync failed" {
   expect stored_numbers() == seen and (seen == [1, 3] or seen == [1, 2, 3])
 }
 
+test "a commit that a killed run never synced can't be lost once it has been seen" {
+  commit_all([[put(1)]])
+  extent = log_format.replay(io.read("db/cases.log")).extent
+  io.open_to_write("db/cases.log").add(log_format.frame(extent.id, extent.end, [put(2)]))
+  expect stored_numbers() == [1, 2]
+  Disk.restart(each(0..6))
+  expect stored_numbers() == [1, 2]
+}
+
+test "a commit lasts in a folder that a killed run made and never synced" {
+  io.make_folders("db", durable: false)
+  commit_all([[put(1)]])
+  Disk.restart(each(0..6))
+  expect stored_numbers() == [1]
+}
+
+test "a large log isn't compacted again until its commits outgrow its snapshot" {
+  var (journal, cases) = open("db", may_create: true)
+  var compacted_after = List<Int>()
+  title = "x".repeat(min_bytes_to_compact * 3 / 5)
+  for number in 1..=6 {
+    writes: List<Write> = [:put(Case { number, parcel: 9, status: :open, title })]
+    cases.apply_all(writes)
+    journal.append(writes)
+    journal.compact_if_due(cases)
+    if journal.extent.end == journal.extent.snapshot_end { compacted_after.push(number) }
+  }
+
+  expect compacted_after == [2, 5]
+}
+
 type Small = Int where 0 <= it <= 3
 type Changes = Int where 0 <= it <= 24
 type Work = commit(added: Small, removed: Small) | compact

@@ -51,6 +51,16 @@ test "of two clerks who saw no case, only one files" with scenarios {
   })
 }
 
+test "a commit that only runs when the script has ended is saved" with scenarios {
+  with_tool(() => {
+    result = run_command("run db", input: "bob begin\nbob read 1\n{add_bakery}")
+    expect result.stdout.contains("ann commit -> queued\n")
+    expect result.stdout.ends_with("ann commit -> committed\n")
+    power_loss()
+    expect listed() == bakery
+  })
+}
+
 test "a bad line stops the script, and only earlier commits are kept" with scenarios {
   (line, message) = each(
     ("bob search cases 2..1", "the range ends before it starts"),

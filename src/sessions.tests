@@ -100,6 +100,14 @@ test "at the end of the script, idle transactions abort and waiting ones go on" 
     """
 }
 
+test "at the end of the script, the oldest idle transaction aborts first" {
+  expect play("bob begin\ncyd begin\nann begin").lines()[3..].join("\n") == """
+    bob (still open at the end of the script) -> aborted
+    cyd (still open at the end of the script) -> aborted
+    ann (still open at the end of the script) -> aborted
+    """
+}
+
 test "a clerk's steps have to be between a begin and its end" {
   expect play("ann read 1") fails OrderError.not_begun
   expect play("ann begin\nann abort\nann commit") fails OrderError.not_begun
