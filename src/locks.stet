@@ -115,15 +115,12 @@ pub proof fn someone_can_proceed(locks: Locks) {
 
 proof fn held_lock_is_uncontested(held: Grants, owner: TransactionId, lock: Lock) {
   require held.holds_all(owner, lock)
-  claim every other: TransactionId { other == owner or not held.is_in_way(other, lock) } by {
-    grants.in_way_means_holding(held, other, lock)
-  }
+  claim every other: TransactionId { other == owner or not held.is_in_way(other, lock) }
 
   claim every wanted: Lock {
     if wanted.conflicts_with(lock) { held.is_in_way(owner, wanted) }
   } by {
     prove held.holds(owner, lock.kind, max(lock.low, wanted.low))
-    grants.in_way_means_holding(held, owner, wanted)
   }
 }
 
@@ -321,15 +318,7 @@ pub fn Locks.release(edit self, ended: TransactionId) -> List<TransactionId> {
     }
 
     invariant keeps_turns(waiters, @queue)
-    invariant every j in 0..at {
-      every earlier in waiters[..j] {
-        if earlier.owner != ended and earlier.lock.conflicts_with(waiters[j].lock) {
-          not woken.has(waiters[j].owner)
-        }
-      }
-    }
 
-    invariant has_no_repeats(woken)
     invariant every id in woken {
       id != ended and any w in waiters[..at] { w.owner == id }
     }
@@ -339,12 +328,6 @@ pub fn Locks.release(edit self, ended: TransactionId) -> List<TransactionId> {
       w.owner == ended
         or @queue.has(w)
         or (woken.has(w.owner) and @grants.holds_all(w.owner, w.lock))
-    }
-
-    invariant every owner: TransactionId, kind: Kind, key: Int {
-      if @grants.holds(owner, kind, key) and not (old @grants).holds(owner, kind, key) {
-        any w in waiters { w.owner == owner and w.lock.covers(kind, key) }
-      }
     }
 
     if waiter.owner == ended { continue }
