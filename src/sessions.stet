@@ -39,9 +39,7 @@ pub type Sessions {
   claim @clerks.is_valid()
   claim every id: TransactionId { @clerks.has(id) == @engine.is_open(id) }
   claim are_inverse(@clerks, @sessions)
-  claim every clerk, session in @sessions {
-    every step in session.pending { step.clerk == clerk }
-  }
+  claim queue_own_steps(@sessions)
 
 spec fn are_inverse(
   clerks: sorted.SortedMap<TransactionId, Text>,
@@ -50,6 +48,16 @@ spec fn are_inverse(
   every id: TransactionId, clerk: Text {
     (clerks.get(id) == clerk) == (sessions.get(clerk)?.id == id)
   }
+}
+
+spec fn queue_own_steps(sessions: Map<Text, Session>) -> Bool {
+  every clerk, session in sessions {
+    every step in session.pending { step.clerk == clerk }
+  }
+}
+
+spec fn Sessions.has_tried_next_step(self, clerk: Text) -> Bool {
+  if @sessions.get(clerk)?.pending.first() is some(next) { Sessions.attempt(step: next) returned _ }
 }
 
 spec fn Sessions.has_steps(self, clerk: Text) -> Bool {
@@ -85,6 +93,15 @@ pub fn Sessions.submit<E>(
 ) {
   proved require @is_settled()
   claim if succeeds { @is_settled() }
+
+  // The step isn't dropped: it's tried, or it goes to the back of its clerk's queue.
+  claim if succeeds {
+    if (old self).has_steps((old step).clerk) {
+      @sessions.get((old step).clerk) is some(session) and session.pending.last() == old step
+    } else {
+      Sessions.attempt(step: old step) returned _
+    }
+  }
 
   @check_order(step)
   clerk = copy step.clerk
@@ -138,11 +155,14 @@ fn Sessions.run_ready<E>(
   proved require not @is_waiting(first)
   proved require every clerk: Text { clerk == first or @has_steps(clerk) == @is_waiting(clerk) }
   claim if succeeds { @is_settled() }
+  claim if succeeds { (old self).has_tried_next_step(first) }
 
   var ready = Deque<Text>()
   ready.push_back(first)
   while ready.pop_front() is some(clerk) {
-    invariant are_inverse(@clerks, @sessions)
+    invariant are_inverse(@clerks, @sessions) and queue_own_steps(@sessions)
+    invariant (old self).has_tried_next_step(first)
+      or (ready.items().first() == first and identical(self, old self))
     invariant every other: Text {
       if @is_waiting(other) {
         @has_steps(other)
@@ -152,7 +172,9 @@ fn Sessions.run_ready<E>(
     }
 
     while @sessions[clerk].pending.pop_front() is some(step) {
-      invariant are_inverse(@clerks, @sessions)
+      invariant are_inverse(@clerks, @sessions) and queue_own_steps(@sessions)
+      invariant (old self).has_tried_next_step(first)
+        or (clerk == first and identical(self, old self))
       invariant every other: Text {
         if @is_waiting(other) {
           @has_steps(other)
