@@ -35,6 +35,10 @@
 - A case keeps its number. To renumber one, delete it and add it in one transaction.
 - Only the parcel, status or title that a `change` names is changed, and a title may be empty.
 - Control characters in a title are stored, but replaced when they're printed.
+- A commit that was cut off before it was acknowledged may be found afterward. Once a run has opened
+  the database, whether it's there is settled, even through another crash.
+- The log is compacted by itself once the commits since its snapshot outgrow both that snapshot and
+  1 MiB. If that fails, the run stops as it does for any disk failure.
 - Recovery needs room for a second copy of the cases, even for `list`.
 - After a crash, damage that runs to the end of the log can't be told from a torn commit, and is
   dropped. Damage stops the database from opening if it's in the snapshot, before a good commit, or
