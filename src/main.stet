@@ -55,6 +55,7 @@ fn play(edit input: io.Reader, edit sessions: Sessions, edit log: Journal) {
 
   var line_number = 0
   while (input.read_line() catch e { fail Failure.unreadable_script(e) }) is some(line) {
+    // Between lines, everyone who could run has run.
     invariant sessions.is_settled()
 
     line_number += 1
