@@ -88,6 +88,21 @@ test "nothing is built on a commit whose sync failed" {
   expect stored_numbers() == seen and (seen == [1, 3] or seen == [1, 2, 3])
 }
 
+test "a failed commit that the next run didn't find can't come back" {
+  commit_all([[put(1)]])
+  {
+    var (journal, _) = open("db", may_create: false)
+
+    // The frame reaches the disk before a sync fails. It's cut off again, but the cut isn't synced.
+    Disk.failing_changes = [2, 1]
+    expect journal.append([put(2)]) fails io.Error { .. }
+  }
+
+  expect stored_numbers() == [1]
+  Disk.restart(each(0..6))
+  expect stored_numbers() == [1]
+}
+
 test "a commit that a killed run never synced can't be lost once it has been seen" {
   commit_all([[put(1)]])
   extent = log_format.replay(io.read("db/cases.log")).extent
