@@ -103,6 +103,27 @@ test "a failed commit that the next run didn't find can't come back" {
   expect stored_numbers() == [1]
 }
 
+test "whichever two changes to the disk fail, what the next run finds is settled" {
+  commit_all([[put(1)]])
+
+  // A sync may save what it says it didn't, and no later sync makes up for a cut that it lost.
+  Disk.false_sync_failures = each(0, 1)
+  Disk.truncate_always_writes = false
+  Disk.failing_changes = [each(0..24), each(0..4)]
+  was_acknowledged = {
+    commit_all([[put(2)]])
+    true
+  } catch io.Error(_) {
+    false
+  }
+
+  Disk.failing_changes = []
+  seen = stored_numbers()
+  expect seen == [1, 2] or (seen == [1] and not was_acknowledged)
+  Disk.restart(each(0..4))
+  expect stored_numbers() == seen
+}
+
 test "a commit that a killed run never synced can't be lost once it has been seen" {
   commit_all([[put(1)]])
   extent = log_format.replay(io.read("db/cases.log")).extent
