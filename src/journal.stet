@@ -1,8 +1,9 @@
 // The files in a database's folder: the log, and a seal that says where it ended when it was last
 // closed.
 //
-// A log that matches its seal was synced to its last byte, so it's safe to add to. Any other log
-// may end in a commit that's torn, or that reads back but isn't on the disk. Recovery replaces such
+// A run breaks the seal before it adds to the log. So a log that matches an unbroken seal is on the
+// disk just as it reads, and is safe to add to. Any other log may end in a commit that's torn, that
+// reads back but isn't on the disk, or that was cut off but is still there. Recovery replaces such
 // a log with a snapshot, atomically, so a crash during recovery leaves the same job to do again.
 import bytes { Bytes }
 import io
@@ -11,7 +12,8 @@ import ./log_format { Damage, Extent }
 
 const min_bytes_to_compact = 1 << 20
 
-data Seal { log_id: u64, end: Size }
+// Even a broken seal says how much the log has to hold.
+data Seal { log_id: u64, end: Size, is_broken: Bool = false }
 
 Seal is Bytes { is_saved = true }
 
@@ -71,7 +73,7 @@ fn recover(folder: Path, saved: [u8], seal: Seal?) -> (Cases, Extent) {
 
   if seal is some(last) and last.log_id == extent.id {
     if extent.end < last.end { fail OpenError.damaged(:at_byte(extent.end)) }
-    if saved.size == last.end { return (cases, extent) }
+    if saved.size == last.end and not last.is_broken { return (cases, extent) }
   }
 
   fresh = start_log(folder, cases)
@@ -100,9 +102,18 @@ pub fn Journal.append(edit self, writes: [Write]) {
     after io.Appender.add(_, _) returned _ { io.Appender.sync returned _ }
   }
 
+  @break_seal()
   @log.add(log_format.frame(@extent.id, @extent.end, copy writes))
   @log.sync()
   @extent.end = @log.size
+}
+
+fn Journal.break_seal(edit self) {
+  if @seal is some(seal) and not seal.is_broken {
+    broken = Seal { ..seal, is_broken: true }
+    io.save(seal_path(@folder), bytes.encode(broken))
+    @seal = broken
+  }
 }
 
 // Replaces the log with a snapshot. `committed` has to be the result of every commit so far.

@@ -53,7 +53,7 @@ test "a sealed log that has lost its end, or is gone, is refused and left alone"
 test "power cuts during commits, and again during recovery, lose no acknowledged commit" {
   commit_all([[put(1)]])
   Disk.garbles_torn_writes = true
-  Disk.power_loss_after = each(0..10)
+  Disk.power_loss_after = each(0..20)
   var acknowledged = 0
   {
     var (journal, _) = open("db", may_create: false)
@@ -76,11 +76,15 @@ test "power cuts during commits, and again during recovery, lose no acknowledged
 
 test "nothing is built on a commit whose sync failed" {
   commit_all([[put(1)]])
-  Disk.failing_syncs = 1
+  {
+    var (journal, _) = open("db", may_create: false)
+    journal.break_seal()
+    Disk.failing_syncs = 1
 
-  // Cutting the commit off may fail too, and then it still reads back.
-  if each(false, true) { Disk.resize.answer_next(:failed(:other)) }
-  expect commit_all([[put(2)]]) fails io.Error { .. }
+    // Cutting the commit off may fail too, and then it still reads back.
+    if each(false, true) { Disk.resize.answer_next(:failed(:other)) }
+    expect journal.append([put(2)]) fails io.Error { path: "db/cases.log", .. }
+  }
 
   commit_all([[put(3)]])
   seen = stored_numbers()
@@ -92,10 +96,11 @@ test "a failed commit that the next run didn't find can't come back" {
   commit_all([[put(1)]])
   {
     var (journal, _) = open("db", may_create: false)
+    journal.break_seal()
 
     // The frame reaches the disk before a sync fails. It's cut off again, but the cut isn't synced.
     Disk.failing_changes = [2, 1]
-    expect journal.append([put(2)]) fails io.Error { .. }
+    expect journal.append([put(2)]) fails io.Error { path: "db/cases.log", .. }
   }
 
   expect stored_numbers() == [1]
@@ -156,7 +161,7 @@ test "a large log isn't compacted again until its commits outgrow its snapshot" 
 }
 
 type Small = Int where 0 <= it <= 3
-type Changes = Int where 0 <= it <= 24
+type Changes = Int where 0 <= it <= 32
 type Work = commit(added: Small, removed: Small) | compact
 type Trouble = power_cut(after: Changes) | failing_disk(after: Changes)
 type Ending = closed | killed | powered_off(seed: Int)
