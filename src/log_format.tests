@@ -74,3 +74,10 @@ test "zeros, and frames from another log or position, aren't replayed" {
   tail = each(List.filled(64, u8(0)), frame(78, log.size, [put(5)]), frame(77, ends[1], [put(5)]))
   expect numbers_in(log + tail) == [2, 3, 4]
 }
+
+test "a commit that was torn into zeros isn't damage, even where their checksum is zero too" {
+  (id, at) = each((u64(3921425954), 36), (u64(3471593210), 1000))
+  zeros = List.filled(4096, u8(0))
+  expect head_checksum(id, at, zeros[..12]) == 0
+  expect replay(snapshot(id, Cases.new()) + zeros).extent.end == header_size
+}
