@@ -62,6 +62,11 @@ fn head_checksum(id: u64, at: Size, head: [u8]) -> u32 {
 
 // Returns the body of the frame at this position, if a whole one is there.
 fn body_at(log: [u8], id: u64, at: Size) -> [u8]? {
+  // The zeros that a power cut leaves never pass for a frame, whatever the id and the position.
+  claim if result is not none {
+    any place in at..at + head_size { log[place] != 0 }
+  }
+
   head = try log.slice(at, at + head_size)
   size = try head.le64(0)
   start = at + head_size
