@@ -2,7 +2,7 @@
 //
 //   log     header, the frames of a snapshot, and then a frame for each later commit
 //   header  magic (16), log id (8), where the snapshot ends (8), checksum of those (4)
-//   frame   body size (8), body checksum (4), head checksum (4), body
+//   frame   body size (8), body checksum (4), head checksum (4), body (never empty)
 //
 // A head's checksum also covers the log's id and the frame's position, so that leftovers of an
 // older file can't pass for a frame.
@@ -70,9 +70,8 @@ fn body_at(log: [u8], id: u64, at: Size) -> [u8]? {
   head = try log.slice(at, at + head_size)
   size = try head.le64(0)
   start = at + head_size
-  if size > u64(log.size - start) or head.le32(12) != head_checksum(id, at, head[..12]) {
-    return none
-  }
+  if size == 0 or size > u64(log.size - start) { return none }
+  if head.le32(12) != head_checksum(id, at, head[..12]) { return none }
 
   body = log[start..start + Int(size)]
   if head.le32(8) == crc.crc32c(0, body) { body } else { none }
