@@ -145,6 +145,19 @@ test "a commit lasts in a folder that a killed run made and never synced" {
   expect stored_numbers() == [1]
 }
 
+test "the next run removes what an interrupted compaction left behind" {
+  commit_all([[put(1)]])
+  {
+    var (journal, cases) = open("db", may_create: false)
+    Disk.power_loss_after = each(0..8)
+    journal.compact(cases)
+  } catch io.Error(_) {}
+
+  Disk.restart(each(0..6))
+  expect stored_numbers() == [1]
+  expect io.list_names("db") == ["cases.log", "cases.seal"]
+}
+
 test "a large log isn't compacted again until its commits outgrow its snapshot" {
   var (journal, cases) = open("db", may_create: true)
   var compacted_after = List<Int>()
