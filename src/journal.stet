@@ -6,6 +6,7 @@
 // reads back but isn't on the disk, or that was cut off but is still there. Recovery replaces such
 // a log with a snapshot, atomically, so a crash during recovery leaves the same job to do again.
 import bytes { Bytes }
+import file_changes
 import io
 import ./cases { Cases, Write }
 import ./log_format { Damage, Extent }
@@ -73,7 +74,11 @@ fn recover(folder: Path, saved: [u8], seal: Seal?) -> (Cases, Extent) {
 
   if seal is some(last) and last.log_id == extent.id {
     if extent.end < last.end { fail OpenError.damaged(:at_byte(extent.end)) }
-    if saved.size == last.end and not last.is_broken { return (cases, extent) }
+    if saved.size == last.end and not last.is_broken {
+      // A killed compaction leaves a file, which would stay until the log is next replaced.
+      _ = file_changes.remove_temps(folder)
+      return (cases, extent)
+    }
   }
 
   fresh = start_log(folder, cases)
