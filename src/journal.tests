@@ -50,6 +50,13 @@ test "a sealed log that has lost its end, or is gone, is refused and left alone"
   expect open("db", may_create: true) fails OpenError.log_missing
 }
 
+test "a lost log isn't replaced by an empty one just because the seal is unreadable" {
+  commit_all([[put(1)]])
+  io.remove("db/cases.log")
+  io.save("db/cases.seal", "junk")
+  expect open("db", may_create: true) fails OpenError.log_missing
+}
+
 test "power cuts during commits, and again during recovery, lose no acknowledged commit" {
   commit_all([[put(1)]])
   Disk.garbles_torn_writes = true
