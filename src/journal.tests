@@ -57,6 +57,21 @@ test "a lost log isn't replaced by an empty one just because the seal is unreada
   expect open("db", may_create: true) fails OpenError.log_missing
 }
 
+test "whatever is left of a database's files, a new one never takes its place" (
+  log: List<u8>?,
+  seal: List<u8>?,
+) {
+  io.make_folders("db")
+  if log is some(left) { io.save("db/cases.log", left) }
+  if seal is some(left) { io.save("db/cases.seal", left) }
+  if log is none and seal is none {
+    expect stored_numbers().is_empty()
+  } else {
+    expect stored_numbers() fails OpenError.log_missing | OpenError.damaged(_)
+    expect read_if_present("db/cases.log") == log and read_if_present("db/cases.seal") == seal
+  }
+}
+
 test "power cuts during commits, and again during recovery, lose no acknowledged commit" {
   commit_all([[put(1)]])
   Disk.garbles_torn_writes = true
