@@ -46,17 +46,14 @@ pub fn open(folder: Path, may_create: Bool) -> (Journal, Cases) {
     fail e
   }
 
-  // An unreadable seal vouches for nothing, so the log is recovered as if there were none.
-  seal = if read_if_present(seal_path(folder)) is some(saved) {
-    bytes.try_decode<Seal>(saved)
-  } else {
-    none
-  }
+  // An unreadable seal only shows that there was a log, which is recovered as if it had no seal.
+  saved_seal = read_if_present(seal_path(folder))
+  seal = if saved_seal is some(saved) { bytes.try_decode<Seal>(saved) } else { none }
 
   (cases, extent) = if read_if_present(log_path(folder)) is some(saved) {
     recover(folder, saved, seal)
   } else {
-    if seal is not none { fail OpenError.log_missing }
+    if saved_seal is not none { fail OpenError.log_missing }
     if not may_create { fail OpenError.no_database }
 
     // An earlier run may have made the folder and died before it was synced.
