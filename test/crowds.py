@@ -1,0 +1,39 @@
+#!/usr/bin/env python3
+"""Checks that a crowd of waiting clerks doesn't make the steps of those who can run slow."""
+import os
+import resource
+import subprocess
+import tempfile
+
+PROGRAM = os.environ["PROGRAM"]
+CLERKS = 600
+MAX_RATIO = 5
+
+
+def cpu_seconds(lines):
+    """Stops the script with a bad line, so that ending the open transactions isn't timed."""
+    start = resource.getrusage(resource.RUSAGE_CHILDREN).ru_utime
+    with tempfile.TemporaryDirectory(dir=".") as folder:
+        script = "\n".join(lines + ["stop"])
+        run = subprocess.run([PROGRAM, "run", folder], input=script, text=True, capture_output=True)
+    assert run.returncode == 1 and f"line {len(lines) + 1}:" in run.stderr, run.stderr
+    return resource.getrusage(resource.RUSAGE_CHILDREN).ru_utime - start
+
+
+def is_quick(title, crowd, steps):
+    """Forming the crowd is the yardstick, so the machine's speed doesn't matter."""
+    ratio = cpu_seconds(crowd + steps) / cpu_seconds(crowd)
+    print(f"{title}: {ratio:.1f} times as long as forming the crowd")
+    return ratio <= MAX_RATIO
+
+
+def group(name, *steps, first_key=0):
+    """Each clerk takes these steps, with a key of their own."""
+    keys = range(first_key, first_key + CLERKS)
+    return [f"{name}{key} {step.format(key=key)}" for key in keys for step in steps]
+
+
+SEARCH, ADD = f"search parcels 0..{CLERKS}", "add {key} parcel {key} open"
+
+crowd = group("holder", "begin", SEARCH) + group("waiter", "begin", ADD)
+assert is_quick("searchers commit while writers wait", crowd, group("holder", "commit"))
