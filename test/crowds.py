@@ -33,7 +33,19 @@ def group(name, *steps, first_key=0):
     return [f"{name}{key} {step.format(key=key)}" for key in keys for step in steps]
 
 
-SEARCH, ADD = f"search parcels 0..{CLERKS}", "add {key} parcel {key} open"
+SEARCH, ADD = f"search parcels 0..{CLERKS - 1}", "add {key} parcel {key} open"
+distant = ["far begin", f"far search parcels {CLERKS}..{2 * CLERKS}"]
+distant += group("distant", "begin", ADD, first_key=CLERKS)
 
-crowd = group("holder", "begin", SEARCH) + group("waiter", "begin", ADD)
-assert is_quick("searchers commit while writers wait", crowd, group("holder", "commit"))
+results = []
+for holders, held, wanted, further in [
+    ("searchers", SEARCH, ADD, "search parcels {key}"),
+    ("writers", ADD, SEARCH, "change {key} parcel 0"),
+]:
+    near = group("holder", "begin", held) + group("waiter", "begin", wanted)
+    for place, crowd in [("behind", distant + near), ("ahead of", near + distant)]:
+        for step in ["commit", "abort", further]:
+            title = f"{holders} {step}, {place} a distant crowd"
+            results.append(is_quick(title, crowd, group("holder", step)))
+
+assert all(results)
