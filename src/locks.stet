@@ -180,8 +180,12 @@ pub fn Locks.request(edit self, asker: TransactionId, lock: Lock) -> Answer {
       == ((old @queue).has(w) or (result is :waits(_) and w == Waiter { owner: asker, lock }))
   }
 
-  waiter = Waiter { owner: asker, lock }
-  if is_free(@grants, @queue, waiter) {
+  holders = @grants.blockers(asker, lock)
+  prove holders.is_empty() or (holders[0] != asker and @grants.is_in_way(holders[0], lock))
+
+  // Splitting a long queue is costly, and isn't needed to pass those who wait for the asker itself.
+  if holders.is_empty()
+      and @queue.all(it => not it.lock.conflicts_with(lock) or @grants.blocks(asker, it.lock)) {
     @grants.grant(asker, lock)
     return :granted
   }
@@ -193,13 +197,12 @@ pub fn Locks.request(edit self, asker: TransactionId, lock: Lock) -> Answer {
 
   // Waiting behind earlier requests keeps a stream of searches from starving a writer. It would be
   // pointless behind one that can't proceed until the asker ends.
-  if is_free(@grants, ahead, waiter) {
+  if holders.is_empty() and not ahead.any(it => it.lock.conflicts_with(lock)) {
     @grants.grant(asker, lock)
     return :granted
   }
 
-  @queue = ahead + [waiter] + behind
-  holders = @grants.blockers(asker, lock)
+  @queue = ahead + [Waiter { owner: asker, lock }] + behind
   if not holders.is_empty() { return :waits(holders) }
   :waits(ahead.filter(it => it.lock.conflicts_with(lock)).map(it => it.owner))
 }
@@ -297,7 +300,7 @@ pub fn Locks.release(edit self, ended: TransactionId) -> List<TransactionId> {
   waiters = replace(edit @queue, [])
   @grants.release_all(ended)
 
-  var woken = List<TransactionId>()
+  var woken = List<TransactionId>(), suspect: TransactionId? = none
   for at, waiter in waiters {
     invariant is_in_order(@grants, @queue) and all_held_up(@grants, @queue)
     invariant every owner: TransactionId, wanted: Lock {
@@ -331,7 +334,7 @@ pub fn Locks.release(edit self, ended: TransactionId) -> List<TransactionId> {
     }
 
     if waiter.owner == ended { continue }
-    if may_be_free[at] and is_free(@grants, @queue, waiter) {
+    if may_be_free[at] and is_free(@grants, @queue, waiter, edit suspect) {
       @grants.grant(waiter.owner, waiter.lock)
       woken.push(waiter.owner)
     } else {
@@ -342,9 +345,15 @@ pub fn Locks.release(edit self, ended: TransactionId) -> List<TransactionId> {
   woken
 }
 
-fn is_free(grants: Grants, ahead: [Waiter], waiter: Waiter) -> Bool {
+// A crowd tends to wait for the same holders, so the last one found, `suspect`, is tried first.
+fn is_free(grants: Grants, ahead: [Waiter], waiter: Waiter, edit suspect: TransactionId?) -> Bool {
   claim result == not is_held_up(grants, ahead, waiter)
 
-  not ahead.any(it => it.lock.conflicts_with(waiter.lock))
-    and grants.blockers(waiter.owner, waiter.lock).is_empty()
+  if suspect is some(holder) and holder != waiter.owner and grants.blocks(holder, waiter.lock) {
+    return false
+  }
+
+  if ahead.any(it => it.lock.conflicts_with(waiter.lock)) { return false }
+  suspect = grants.blockers(waiter.owner, waiter.lock).first()
+  suspect is none
 }

@@ -48,4 +48,9 @@ for holders, held, wanted, further in [
             title = f"{holders} {step}, {place} a distant crowd"
             results.append(is_quick(title, crowd, group("holder", step)))
 
+turns = [step for pair in zip(group("searcher", SEARCH), group("writer", ADD)) for step in pair]
+crowd = group("searcher", "begin") + group("writer", "begin") + turns
+steps = group("searcher", "abort") + group("writer", "abort")
+results.append(is_quick("searchers and writers take turns", crowd, steps))
+
 assert all(results)
