@@ -20,9 +20,22 @@ pub table clash(a: Kind, b: Kind) -> Bool {
 
 claim every a: Kind, b: Kind { clash(a, b) == clash(b, a) }
 
+// Searches never hold each other up, and a case number has nothing to do with a parcel's.
+claim every a: Kind, b: Kind {
+  if clash(a, b) {
+    (a is :write_numbers | :write_parcels or b is :write_numbers | :write_parcels)
+      and (a is :read_numbers | :write_numbers) == (b is :read_numbers | :write_numbers)
+  }
+}
+
 pub data Lock { kind: Kind, low: Id, high: Id } where low <= high
 
 pub fn Lock.to_read(range: Range) -> Lock {
+  // The engine's claims say which keys a step may lock in terms of this and the next two functions.
+  claim every key: Int {
+    result.covers(result.kind, key) == (range.low <= key <= range.high)
+  }
+
   kind: Kind = match range.index {
     :number => :read_numbers
     :parcel => :read_parcels
@@ -32,10 +45,14 @@ pub fn Lock.to_read(range: Range) -> Lock {
 }
 
 pub fn Lock.on_number(number: Id) -> Lock {
+  claim every key: Int { result.covers(:write_numbers, key) == (key == number) }
+
   Lock { kind: :write_numbers, low: number, high: number }
 }
 
 pub fn Lock.on_parcel(parcel: Id) -> Lock {
+  claim every key: Int { result.covers(:write_parcels, key) == (key == parcel) }
+
   Lock { kind: :write_parcels, low: parcel, high: parcel }
 }
 
