@@ -1,4 +1,5 @@
 // These tests run the real main on a simulated machine.
+import codec
 import server/scenarios {
   CommandResult, becomes_true, check_all_or_nothing, check_concurrent, power_loss, read_file_bytes,
   run_command, start_command, write_file,
@@ -92,6 +93,29 @@ test "a damaged log is refused" with scenarios {
 
     write_file("db/cases.log", "something else")
     expect run_command("run db") == failure(3, "cases.log isn't a caselock log")
+  })
+}
+
+// An earlier build wrote these: a snapshot of cases 1 and 2, and a commit that swaps 2 for 3.
+const sample_log = """
+  636173656c6f636b206c6f672076310addda7c1ffb4f9a0e67000000000000003df0d4a633000000
+  00000000828c7f844617b02481311362c19cf0846c2d766bb1b8a4cd4642616b657279011869c097
+  17c19cf0846c2d766bb1b8a4cd444d696c6c0207c097172100000000000000fd48ed48702acf2e81
+  311362c16fce02c19cf0846c2d766bb1b8a4cd45436166c3a903198403c02bbb
+  """
+
+const sample_seal = "82241f685218981fddda7c1ffb4f9a0e"
+
+fn from_hex(lines: Str) -> List<u8> {
+  codec.from_hex(lines.replace("\n", "")) else panic("the samples are in hex")
+}
+
+test "a database that an earlier build wrote still opens, with no recovery" with scenarios {
+  with_tool(() => {
+    write_file("db/cases.log", from_hex(sample_log))
+    write_file("db/cases.seal", from_hex(sample_seal))
+    expect listed() == "{bakery}case 3 parcel 900 closed Café\n"
+    expect read_log() == from_hex(sample_log)
   })
 }
 
