@@ -8,6 +8,14 @@
   her decision.
 - **What of a transaction that just sits on its locks?** It isn't waiting for anyone, so it isn't
   timed out. It's aborted when the script ends, and those who waited for it go on.
+- **Should a damaged end of the log be reported after a crash?** It's taken for a torn commit, and
+  dropped without a word. A kill alone loses nothing, but a kill or Ctrl-C and then a bad last
+  sector can lose several acknowledged commits. Recovery could warn, and keep the bytes it drops.
+- **Should cases be readable on a full disk after a crash or a failed commit?** They aren't, since
+  recovery needs room for a second copy, even for `list`. Reading without it could show a commit
+  that was never acknowledged, and that a power cut then removes.
+- **Should a run stop when its output can't be written?** A closed pipe stops it. With its output on
+  a full disk, it goes on committing, though nobody is told, and exits with 101 at the end.
 
 ## Rules that must always hold
 1. What I saw and what I saved are what they'd have been if the committed transactions had run one
@@ -39,7 +47,7 @@
   the database, whether it's there is settled, even through another crash.
 - The log is compacted by itself once the commits since its snapshot outgrow both that snapshot and
   1 MiB. If that fails, the run stops as it does for any disk failure.
-- Recovery needs room for a second copy of the cases, even for `list`.
-- After a crash, damage that runs to the end of the log can't be told from a torn commit, and is
-  dropped. Damage stops the database from opening if it's in the snapshot, before a good commit, or
-  in what the log held when it was last closed.
+- Damage stops the database from opening if it's in the snapshot, before a good commit, or in what
+  the log held when it was last closed. So does a seal with no log, even an unreadable seal.
+- The seal has no checksum, so damage to it can be reported as damage to the log. With the seal
+  removed, the log is recovered as after a crash.
