@@ -16,6 +16,8 @@
   that was never acknowledged, and that a power cut then removes.
 - **Should a run stop when its output can't be written?** A closed pipe stops it. With its output on
   a full disk, it goes on committing, though nobody is told, and exits with 101 at the end.
+- **How many clerks may be waiting at once?** There's no limit, but with two separate crowds of a
+  thousand, finding one deadlock can take 30 ms. Less would need an index of who waits for whom.
 
 ## Rules that must always hold
 1. What I saw and what I saved are what they'd have been if the committed transactions had run one

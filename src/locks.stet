@@ -320,6 +320,7 @@ pub fn Locks.release(edit self, ended: TransactionId) -> List<TransactionId> {
       every i in 0..j { may_precede(@grants, waiters[i], waiters[j]) }
     }
 
+    // Those who go on waiting keep their turns.
     invariant keeps_turns(waiters, @queue)
 
     invariant every id in woken {
