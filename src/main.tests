@@ -132,6 +132,45 @@ test "a running script keeps others out, and a kill leaves only its commits" wit
   })
 }
 
+fn warning(size: Int, number: Int) -> Text {
+  "caselock: warning: dropped {size} bytes from the end of cases.log and kept them in "
+    + "cases.dropped.{number}; recent commits may be missing\n"
+}
+
+// Adds cases 1 to `count`, one in each transaction.
+fn add_cases(count: Int) -> Text {
+  var steps = ""
+  for n in 1..=count { steps.add("a begin\na add {n} parcel {n} open\na commit\n") }
+  steps
+}
+
+fn first_cases(count: Int) -> Text {
+  var lines = ""
+  for n in 1..=count { lines.add("case {n} parcel {n} open\n") }
+  lines
+}
+
+test "commits that are zeroed after a kill are reported, and their bytes kept" with scenarios {
+  with_tool(() => {
+    process = start_command("run db")
+    process.type_text(add_cases(100))
+    expect becomes_true(10s, () => process.stdout().count("-> committed") == 100)
+    process.signal(:kill)
+    _ = process.wait_for_exit(1s)
+
+    var log = read_log()
+    for at in log.size - 512..log.size { log[at] = 0 }
+    write_file("db/cases.log", log)
+    dropped = log[log_format.replay(log).extent.end..]
+
+    expect run_command("list db")
+      == CommandResult { stdout: first_cases(87), stderr: warning(dropped.size, 1) }
+    power_loss()
+    expect listed() == first_cases(87)
+    expect read_file_bytes("db/cases.dropped.1") == dropped
+  })
+}
+
 test "a title can't send control characters to the terminal" with scenarios {
   with_tool(() => {
     result = run_command("run db", input: add_bakery.replace("Bakery", "a\u{1b}[2J\rb"))
