@@ -8,6 +8,7 @@
 import bytes { Bytes }
 import file_changes
 import io
+import unix { Stderr }
 import ./cases { Cases, Write }
 import ./log_format { Damage, Extent }
 
@@ -37,8 +38,33 @@ fn read_if_present(path: Path) -> List<u8>? {
   some(io.read(path)) catch io.Error { reason: :missing, .. } { none }
 }
 
+// These bytes have been saved in a new file, and standard error has taken a warning.
+spec fn is_kept_and_reported(dropped: [u8]) -> Bool {
+  (any io.save_new(_, kept, _) returned _ { kept == dropped }) and Stderr.write returned :done
+}
+
 // Locks the folder against other processes, recovers if need be, and returns the committed cases.
 pub fn open(folder: Path, may_create: Bool) -> (Journal, Cases) {
+  // No file is replaced until each byte of the log has been replayed, or kept and reported.
+  claim before io.save(_, _, _) {
+    every log_format.replay(log) returned replayed {
+      replayed.extent.end >= log.size or is_kept_and_reported(log[replayed.extent.end..])
+    }
+  }
+
+  // Only the log is ever replaced, and there's no other way to change it or a kept file.
+  claim before io.save(path, _, _) { path == log_path(folder) }
+  claim never uses files except [
+    files.read,
+    io.make_folders,
+    io.sync_parent,
+    io.lock,
+    io.save,
+    io.save_new,
+    io.open_appender,
+    file_changes.remove_temps,
+  ]
+
   if may_create { io.make_folders(folder) }
   lock = io.lock("{folder}/", 0s) catch e {
     if e.reason is :busy { fail OpenError.in_use }

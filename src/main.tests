@@ -2,7 +2,7 @@
 import codec
 import server/scenarios {
   CommandResult, becomes_true, check_all_or_nothing, check_concurrent, power_loss, read_file_bytes,
-  run_command, start_command, write_file,
+  remove_file, run_command, start_command, write_file,
 }
 import ./log_format
 
@@ -168,6 +168,55 @@ test "commits that are zeroed after a kill are reported, and their bytes kept" w
     power_loss()
     expect listed() == first_cases(87)
     expect read_file_bytes("db/cases.dropped.1") == dropped
+  })
+}
+
+type Opener = run | list | compact
+type KeptNumber = Int where 1 <= it <= 4
+
+fn kept_file(number: Int) -> List<u8>? { read_file_bytes("db/cases.dropped.{number}") }
+
+test "any command keeps and reports just what it drops, under the lowest unused number" (
+  opener: Opener,
+  tail: List<u8>,
+  taken: List<KeptNumber>,
+  has_seal: Bool,
+) with scenarios {
+  with_tool(() => {
+    _ = run_command("run db", input: add_bakery)
+    write_file("db/cases.log", read_log() + tail)
+    if not has_seal { remove_file("db/cases.seal") }
+
+    var expected = Map<Int, List<u8>>(), free = 1, stderr = ""
+    for number in taken { expected[number] = copy "kept {number}".bytes }
+    for number, contents in expected { write_file("db/cases.dropped.{number}", contents) }
+    while expected.has(free) { free += 1 }
+    if not tail.is_empty() {
+      expected[free] = tail
+      stderr = warning(tail.size, free)
+    }
+
+    stdout = if opener is :list { bakery } else { "" }
+    expect run_command("{opener.name} db") == CommandResult { stdout, stderr }
+    power_loss()
+    expect listed() == bakery
+    for number in 0..=6 { expect kept_file(number) == expected.get(number) }
+  })
+}
+
+test "whatever fails, the log's end is still there, or was kept and reported" with scenarios {
+  tail = "half of a frame".repeat(50)
+  with_tool(() => {
+    _ = run_command("run db", input: add_bakery)
+    torn = read_log() + tail.bytes
+    write_file("db/cases.log", torn)
+    result = simulate(() => run_command("list db"))
+    for is_after_power_cut in [false, true] {
+      if is_after_power_cut { power_loss() }
+      expect kept_file(1) is none or kept_file(1) == tail.bytes
+      if read_log() != torn { expect result.stderr.starts_with(warning(tail.size, 1)) }
+      if result.stderr.contains("warning") { expect kept_file(1) == tail.bytes }
+    }
   })
 }
 
