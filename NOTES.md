@@ -8,9 +8,6 @@
   her decision.
 - **What of a transaction that just sits on its locks?** It isn't waiting for anyone, so it isn't
   timed out. It's aborted when the script ends, and those who waited for it go on.
-- **Should a damaged end of the log be reported after a crash?** It's taken for a torn commit, and
-  dropped without a word. A kill alone loses nothing, but a kill or Ctrl-C and then a bad last
-  sector can lose several acknowledged commits. Recovery could warn, and keep the bytes it drops.
 - **Should cases be readable on a full disk after a crash or a failed commit?** They aren't, since
   recovery needs room for a second copy, even for `list`. Reading without it could show a commit
   that was never acknowledged, and that a power cut then removes.
@@ -29,6 +26,8 @@
    recovery.
 5. Nobody else ever sees work that I didn't commit, or only a part of what I did commit.
 6. We never wait for each other forever.
+7. Recovery never discards the end of my log without telling me and keeping it, even if it's killed
+   partway.
 
 ## Other rules
 - A search also waits for uncommitted writes in its range. It never reads an older version.
@@ -51,5 +50,7 @@
   1 MiB. If that fails, the run stops as it does for any disk failure.
 - Damage stops the database from opening if it's in the snapshot, before a good commit, or in what
   the log held when it was last closed. So does a seal with no log, even an unreadable seal.
+- If the warning about dropped bytes can't be written, the command exits 3 and leaves the log
+  untouched. Each attempt that gets that far keeps another copy of the bytes.
 - The seal has no checksum, so damage to it can be reported as damage to the log. With the seal
   removed, the log is recovered as after a crash.

@@ -1,5 +1,5 @@
-// The files in a database's folder: the log, and a seal that says where it ended when it was last
-// closed.
+// The files in a database's folder: the log, a seal that says where it ended when it was last
+// closed, and the bytes that recoveries have dropped from its end.
 //
 // A run breaks the seal before it adds to the log. So a log that matches an unbroken seal is on the
 // disk just as it reads, and is safe to add to. Any other log may end in a commit that's torn, that
@@ -33,6 +33,8 @@ pub program_only unique type Journal {
 fn log_path(folder: Path) -> Path { "{folder}/cases.log" }
 
 fn seal_path(folder: Path) -> Path { "{folder}/cases.seal" }
+
+fn dropped_path(folder: Path, number: Int) -> Path { "{folder}/cases.dropped.{number}" }
 
 fn read_if_present(path: Path) -> List<u8>? {
   some(io.read(path)) catch io.Error { reason: :missing, .. } { none }
@@ -104,8 +106,21 @@ fn recover(folder: Path, saved: [u8], seal: Seal?) -> (Cases, Extent) {
     }
   }
 
+  if extent.end < saved.size { keep_and_report(folder, saved[extent.end..]) }
   fresh = start_log(folder, cases)
   (cases, fresh)
+}
+
+// A torn commit can't be told from damage to acknowledged ones, so neither is dropped in silence.
+// The warning can't wait until the log is replaced, since a kill just then would lose it for good.
+fn keep_and_report(folder: Path, dropped: [u8]) {
+  var number = 1
+  while io.exists(dropped_path(folder, number)) { number += 1 }
+  io.save_new(dropped_path(folder, number), dropped)
+
+  warning = "caselock: warning: dropped {dropped.size} bytes from the end of cases.log and kept "
+    + "them in cases.dropped.{number}; recent commits may be missing\n"
+  if Stderr.write(warning) is :failed(reason) { fail io.Error { path: "standard error", reason } }
 }
 
 // Replaces the log with one that holds just these cases.

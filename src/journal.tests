@@ -1,7 +1,8 @@
 import system { FakeDisk }
+import unix { FakeStderr }
 import ./cases { Case, Id, Range }
 
-with Fs, Disk, FileInfo, FileControl = FakeDisk.new()
+with Fs, Disk, FileInfo, FileControl = FakeDisk.new(), Stderr = FakeStderr.new()
 
 fn put(number: Id) -> Write { :put(Case { number, parcel: 9, status: :open, title: "" }) }
 
@@ -94,6 +95,25 @@ test "power cuts during commits, and again during recovery, lose no acknowledged
 
   states: List<List<Int>> = [[1], [1, 2, 3], [2, 3, 4]]
   expect states[acknowledged..].first_items(2).has(stored_numbers())
+}
+
+test "the log is left alone if its end can't be kept, or the warning can't be written" {
+  commit_all([[put(1)]])
+  torn = io.read("db/cases.log") + List.filled(9000, u8(7))
+  io.save("db/cases.log", torn)
+
+  // That's room for a new log, but not for what it would drop.
+  if each(false, true) { Fs.free_bytes = 5000 } else { Stderr.fails = true }
+  expect open("db", may_create: false) fails io.Error(_)
+  expect io.read("db/cases.log") == torn and Stderr.bytes.is_empty()
+}
+
+test "a kept file is never read as cases" {
+  commit_all([[put(1)]])
+  extent = log_format.replay(io.read("db/cases.log")).extent
+  io.save("db/cases.dropped.1", log_format.frame(extent.id, extent.end, [put(2)]))
+  io.remove("db/cases.seal")
+  expect stored_numbers() == [1]
 }
 
 test "nothing is built on a commit whose sync failed" {

@@ -171,6 +171,34 @@ test "commits that are zeroed after a kill are reported, and their bytes kept" w
   })
 }
 
+const empty_log = "caselock log v1\nlog00513$\0\0\0\0\0\0\0QTEb"
+
+test "each recovery keeps a file of its own, and a refused log keeps none" with scenarios {
+  with_tool(() => {
+    write_file("db/cases.log", empty_log[..30])
+    expect run_command("list db") == failure(3, "cases.log is damaged at byte 0")
+
+    write_file("db/cases.log", "{empty_log}torn")
+    expect run_command("list db") == CommandResult { stderr: warning(4, 1) }
+
+    write_file("db/cases.log", "{empty_log}torn again")
+    stdout = "ann begin -> ok\nann add 1 parcel 105 open Bakery -> ok\nann commit -> committed\n"
+    expect run_command("run db", input: add_bakery)
+      == CommandResult { stdout, stderr: warning(10, 2) }
+    write_file("db/cases.seal", "not a seal")
+    expect listed() == bakery
+
+    write_file("db/cases.log", empty_log + "\0".repeat(20))
+    write_file("db/cases.dropped.4", "d")
+    expect run_command("compact db") == CommandResult { stderr: warning(20, 3) }
+
+    remove_file("db/cases.log")
+    write_file("db/cases.seal", "not a seal")
+    expect run_command("run db", input: add_bakery)
+      == failure(3, "cases.log is missing from the database")
+  })
+}
+
 type Opener = run | list | compact
 type KeptNumber = Int where 1 <= it <= 4
 
@@ -284,10 +312,14 @@ test "whatever fails, compaction loses nothing" with scenarios {
 test "whatever fails, recovery from a torn commit loses nothing" with scenarios {
   with_tool(() => {
     _ = run_command("run db", input: add_bakery)
-    log = read_log()
-    write_file("db/cases.log", log + "half of a frame".bytes)
+    torn = read_log() + "half of a frame".bytes
+    write_file("db/cases.log", torn)
     simulate(() => { _ = run_command("list db") })
-    expect listed() == bakery
+
+    // If that recovery was interrupted, the next one finishes the job.
+    number = if kept_file(1) is none { 1 } else { 2 }
+    stderr = if read_log() == torn { warning(15, number) } else { "" }
+    expect run_command("list db") == CommandResult { stdout: bakery, stderr }
     power_loss()
     expect listed() == bakery
   })

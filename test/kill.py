@@ -59,5 +59,9 @@ for _ in range(40):
     assert sorted(line[2:] for line in by_parcel.splitlines()[2:-1]) == sorted(listed)
 
 assert committed > 0
-assert sorted(os.listdir("db")) == ["cases.log", "cases.seal"], os.listdir("db")
+
+# A kill can tear a commit, whose bytes are then kept. Nothing else is left behind.
+names = set(os.listdir("db"))
+kept = {f"cases.dropped.{number + 1}" for number in range(len(names) - 2)}
+assert names == {"cases.log", "cases.seal"} | kept, names
 print(f"{committed} commits survived")
