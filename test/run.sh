@@ -33,6 +33,15 @@ mkdir here
 expect_exit 0 "$PROGRAM" list here
 expect_text out Bakery
 
+to_full_disk() { "$@" > /dev/full; }
+
+printf 'a begin\na add %s parcel 1 open\na commit\n' 1 2 3 > three
+expect_exit 101 to_full_disk "$PROGRAM" run untold three
+mv err reason
+expect_exit 0 "$PROGRAM" list untold
+echo 'case 1 parcel 1 open' | diff - out
+expect_text reason 'caselock: stopped because output was lost'
+
 expect_exit 2 "$PROGRAM" run town/db missing
 expect_exit 3 "$PROGRAM" list missing
 
