@@ -43,6 +43,11 @@ claim never uses files except [
 ]
 
 fn show(step: Step, event: Event) {
+  // It doesn't return while an acknowledgment is in a buffer, or has been lost.
+  claim if succeeds and event is :committed {
+    after Console.print(_) returned _ { Stdout.flush returned :done }
+  }
+
   for line in transcript.lines(step, event) { Console.print(line) }
 
   // An acknowledgment shouldn't sit in a buffer. Lost output is reported when the program exits.
