@@ -11,8 +11,6 @@
 - **Should cases be readable on a full disk after a crash or a failed commit?** They aren't, since
   recovery needs room for a second copy, even for `list`. Reading without it could show a commit
   that was never acknowledged, and that a power cut then removes.
-- **Should a run stop when its output can't be written?** A closed pipe stops it. With its output on
-  a full disk, it goes on committing, though nobody is told, and exits with 101 at the end.
 - **How many clerks may be waiting at once?** There's no limit, but with two separate crowds of a
   thousand, finding one deadlock can take 30 ms. Less would need an index of who waits for whom.
 
@@ -28,6 +26,7 @@
 6. We never wait for each other forever.
 7. Recovery never discards the end of my log without telling me and keeping it, even if it's killed
    partway.
+8. A run saves at most one commit whose acknowledgment it couldn't write.
 
 ## Other rules
 - A search also waits for uncommitted writes in its range. It never reads an older version.
@@ -46,6 +45,8 @@
 - Control characters in a title are stored, but replaced when they're printed.
 - A commit that was cut off before it was acknowledged may be found afterward. Once a run has opened
   the database, whether it's there is settled, even through another crash.
+- If any output has been lost, the run stops at its next commit, even one that wrote nothing. A
+  closed pipe stops it too, but quietly, with exit code 141.
 - The log is compacted by itself once the commits since its snapshot outgrow both that snapshot and
   1 MiB. If that fails, the run stops as it does for any disk failure.
 - Damage stops the database from opening if it's in the snapshot, before a good commit, or in what

@@ -16,7 +16,10 @@ type Command =
 
 Command is cli.Cli
 
-type Failure = bad_line(number: Int, message: Text) | unreadable_script(io.Error)
+type Failure =
+  | bad_line(number: Int, message: Text)
+  | unreadable_script(io.Error)
+  | lost_output(io.Error)
 
 // A step is only acknowledged straight after its own commit.
 claim before show(step, event) {
@@ -49,9 +52,9 @@ fn show(step: Step, event: Event) {
   }
 
   for line in transcript.lines(step, event) { Console.print(line) }
-
-  // An acknowledgment shouldn't sit in a buffer. Lost output is reported when the program exits.
-  if event is :committed { _ = Stdout.flush() }
+  if event is :committed and Stdout.flush() is :failed(reason) {
+    fail Failure.lost_output(io.Error { path: "standard output", reason })
+  }
 }
 
 // Each line runs as soon as it's read, so another program can hold a conversation over a pipe.
@@ -82,7 +85,12 @@ fn run(folder: Path, script_path: Path?) {
   var (log, committed) = journal.open(folder, may_create: true)
   var sessions = Sessions.new(committed)
   play(edit input, edit sessions, edit log) catch Failure(failure) {
-    log.close()  // Only the script is at fault, so the log is sound.
+    // The log is sound, so it's sealed. But the disk that lost the output may have no room for a
+    // seal either, and that mustn't hide the loss.
+    log.close() catch e {
+      if failure is not :lost_output(_) { fail e }
+    }
+
     fail failure
   }
 
@@ -127,6 +135,8 @@ fn main() -> u8 {
     return match e {
       Failure(:bad_line(number, message)) => report(1, "line {number}: {message}")
       Failure(:unreadable_script(reason)) => report(2, "{reason}")
+      Failure(:lost_output(reason)) =>
+        report(101, "stopped because output was lost: {reason.unquoted()}")
       OpenError(problem) => report(3, explain(problem))
       io.Error(reason) => report(3, "{reason}")
     }

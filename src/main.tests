@@ -458,3 +458,16 @@ test "wherever output fails, a run stops at the first commit that it can't ackno
   committed.each(case => saved.add("{transcript.case_line(case)}\n"))
   expect saved == first_cases(min(acknowledged + 1, 3))
 }
+
+test "lost output is still reported if the log can't be sealed afterward"
+    with Console, Stdout = SmallOutput { room: 0 },
+      Log = FakeLog.new(),
+      Stderr = FakeStderr.new(),
+      Fs, Disk, FileInfo, FileControl = FakeDisk.new(),
+      Stdin = FakeStdin.new(""),
+      Env = FakeEnv { arguments: ["run", "db", "script"], trusts_arguments: true } {
+  io.save("script", add_cases(3))
+  Fs.free_bytes = 80  // That holds a log with one commit.
+  expect main() == 101
+  expect io.list_names("db") == ["cases.log"]
+}
