@@ -98,6 +98,21 @@ test "a damaged log is refused" with scenarios {
   })
 }
 
+test "a flipped bit in the seal doesn't make a sound log damaged" with scenarios {
+  with_tool(() => {
+    _ = run_command("run db", input: add_cases(3))
+    log = read_log()
+    seal = read_file_bytes("db/cases.seal") else panic("there's no seal")
+    for bit in 0..8 * seal.size {
+      var flipped = copy seal
+      flipped[bit / 8] ^= u8(1) << (bit % 8)
+      write_file("db/cases.log", log)
+      write_file("db/cases.seal", flipped)
+      expect run_command("list db") == CommandResult { stdout: first_cases(3) }
+    }
+  })
+}
+
 // An earlier build wrote these: a snapshot of cases 1 and 2, and a commit that swaps 2 for 3.
 const sample_log = """
   636173656c6f636b206c6f672076310addda7c1ffb4f9a0e67000000000000003df0d4a633000000
