@@ -73,6 +73,48 @@ test "whatever is left of a database's files, a new one never takes its place" (
   }
 }
 
+// Positions wrap around the seal's size.
+type Harm = overwrite(at: u8, byte: u8) | insert(at: u8, byte: u8) | remove(at: u8) | cut(at: u8)
+
+fn harmed(take seal: List<u8>, harms: [Harm]) -> List<u8> {
+  for harm in harms {
+    if seal.is_empty() { break }
+    size = seal.size
+    match harm {
+      :overwrite(at, byte) => seal[Int(at) % size] = byte
+      :insert(at, byte) => seal.insert(Int(at) % (size + 1), byte)
+      :remove(at) => _ = seal.remove(Int(at) % size)
+      :cut(at) => seal.truncate(Int(at) % size)
+    }
+  }
+
+  seal
+}
+
+test "however a seal is damaged, it isn't believed, and every case is recovered" (
+  harms: List<Harm>,
+  was_closed: Bool,
+) {
+  commit_all([[put(1)]])
+  {
+    var (journal, _) = open("db", may_create: false)
+    journal.append([put(2)])
+    if was_closed { journal.close() }
+  }
+
+  (log, seal) = (io.read("db/cases.log"), io.read("db/cases.seal"))
+  damaged = harmed(seal, harms)
+  io.save("db/cases.seal", damaged)
+  expect stored_numbers() == [1, 2] and Stderr.bytes.is_empty()
+  expect (io.read("db/cases.log") == log) == (was_closed and damaged == seal)
+}
+
+test "a bad sector under the seal doesn't hide any case" {
+  commit_all([[put(1)]])
+  Fs.read.answer_next(:failed(:other))
+  expect stored_numbers() == [1]
+}
+
 test "power cuts during commits, and again during recovery, lose no acknowledged commit" {
   commit_all([[put(1)]])
   Disk.garbles_torn_writes = true
