@@ -53,5 +53,8 @@
   the log held when it was last closed. So does a seal with no log, even an unreadable seal.
 - If the warning about dropped bytes can't be written, the command exits 3 and leaves the log
   untouched. Each attempt that gets that far keeps another copy of the bytes.
-- The seal has no checksum, so damage to it can be reported as damage to the log. With the seal
-  removed, the log is recovered as after a crash.
+- If the seal is missing, damaged or on a bad sector, the log is recovered as after a crash, so
+  nothing shows whether whole commits were cut off its end. A seal that the user may not read
+  still stops the command, with exit code 3.
+- A seal from an earlier build has no checksum until it's next written, so damage to it can be
+  reported as damage to the log. Removing it lets the log be recovered.

@@ -6,6 +6,7 @@
 // reads back but isn't on the disk, or that was cut off but is still there. Recovery replaces such
 // a log with a snapshot, atomically, so a crash during recovery leaves the same job to do again.
 import bytes { Bytes }
+import crc
 import file_changes
 import io
 import unix { Stderr }
@@ -13,11 +14,25 @@ import ./cases { Cases, Write }
 import ./log_format { Damage, Extent }
 
 const min_bytes_to_compact = 1 << 20
+const seal_magic = "caselock seal v2\n"
 
 // Even a broken seal says how much the log has to hold.
 data Seal { log_id: u64, end: Size, is_broken: Bool = false }
 
 Seal is Bytes { is_saved = true }
+
+// The seal's file is its magic, the body's CRC-32C, and the body.
+fn Seal.encode(self) -> List<u8> {
+  body = bytes.encode(self)
+  concat([seal_magic, crc.crc32c(0, body).le_bytes(), body])
+}
+
+// Earlier builds wrote just the body. The magic keeps a damaged seal from passing for one of those.
+fn Seal.decode(saved: [u8]) -> Seal? {
+  rest = saved.strip_prefix(seal_magic) else return bytes.try_decode<Seal>(saved)
+  body = try rest.slice(4, rest.size)
+  if rest.le32(0) == crc.crc32c(0, body) { bytes.try_decode<Seal>(body) } else { none }
+}
 
 pub type OpenError = in_use | no_database | log_missing | damaged(Damage)
 
@@ -74,9 +89,10 @@ pub fn open(folder: Path, may_create: Bool) -> (Journal, Cases) {
     fail e
   }
 
-  // An unreadable seal only shows that there was a log, which is recovered as if it had no seal.
-  saved_seal = read_if_present(seal_path(folder))
-  seal = if saved_seal is some(saved) { bytes.try_decode<Seal>(saved) } else { none }
+  // A seal that's damaged, or on a bad sector, only shows that there was a log, which is recovered
+  // as if it had no seal.
+  saved_seal = read_if_present(seal_path(folder)) catch io.Error { reason: :other, .. } { some([]) }
+  seal = if saved_seal is some(saved) { Seal.decode(saved) } else { none }
 
   (cases, extent) = if read_if_present(log_path(folder)) is some(saved) {
     recover(folder, saved, seal)
@@ -154,7 +170,7 @@ pub fn Journal.append(edit self, writes: [Write]) {
 fn Journal.break_seal(edit self) {
   if @seal is some(seal) and not seal.is_broken {
     broken = Seal { ..seal, is_broken: true }
-    io.save(seal_path(@folder), bytes.encode(broken))
+    io.save(seal_path(@folder), broken.encode())
     @seal = broken
   }
 }
@@ -175,5 +191,5 @@ pub fn Journal.compact_if_due(edit self, committed: Cases) {
 // Seals the log, which saves the next run from recovering it.
 pub fn Journal.close(take self) {
   seal = Seal { log_id: @extent.id, end: @extent.end }
-  if @seal != seal { io.save(seal_path(@folder), bytes.encode(seal)) }
+  if @seal != seal { io.save(seal_path(@folder), seal.encode()) }
 }

@@ -113,7 +113,7 @@ test "a flipped bit in the seal doesn't make a sound log damaged" with scenarios
   })
 }
 
-// An earlier build wrote these: a snapshot of cases 1 and 2, and a commit that swaps 2 for 3.
+// An earlier build wrote this: a snapshot of cases 1 and 2, and a commit that swaps 2 for 3.
 const sample_log = """
   636173656c6f636b206c6f672076310addda7c1ffb4f9a0e67000000000000003df0d4a633000000
   00000000828c7f844617b02481311362c19cf0846c2d766bb1b8a4cd4642616b657279011869c097
@@ -121,18 +121,28 @@ const sample_log = """
   311362c16fce02c19cf0846c2d766bb1b8a4cd45436166c3a903198403c02bbb
   """
 
-const sample_seal = "82241f685218981fddda7c1ffb4f9a0e"
+// Its seal as it was first written, once seals could be broken, and once they had a checksum.
+const sample_seals: List<Text> = [
+  "82241f685218981fddda7c1ffb4f9a0e",
+  "83241f6852245518981fddda7c1ffb4f9a0e00",
+  "636173656c6f636b207365616c2076320adab5a5d483241f6852245518981fddda7c1ffb4f9a0e00",
+]
 
 fn from_hex(lines: Str) -> List<u8> {
   codec.from_hex(lines.replace("\n", "")) else panic("the samples are in hex")
 }
 
 test "a database that an earlier build wrote still opens, with no recovery" with scenarios {
+  seal = each(sample_seals)
   with_tool(() => {
     write_file("db/cases.log", from_hex(sample_log))
-    write_file("db/cases.seal", from_hex(sample_seal))
+    write_file("db/cases.seal", from_hex(seal))
     expect listed() == "{bakery}case 3 parcel 900 closed Café\n"
     expect read_log() == from_hex(sample_log)
+
+    // Its seal still shows when the log has lost a commit.
+    write_file("db/cases.log", from_hex(sample_log)[..103])
+    expect run_command("list db") == failure(3, "cases.log is damaged at byte 103")
   })
 }
 
@@ -392,13 +402,17 @@ test "whatever fails as a run compacts by itself, what was acknowledged is kept"
   loses_power_afterward = each(false, true)
   with_tool(() => {
     _ = run_command("run db", input: "a begin\na add 1 parcel 1 open {first_title}\na commit")
-    expect log_size() > first_title.size
+    first_size = log_size()
+    expect first_size > first_title.size
     result = simulate(() => run_command("run db", input: steps))
     acknowledged = result.stdout.count("-> committed")
     if result.exit_code == 0 {
-      // It did compact, and there were commits after that.
+      // It did compact, and there were commits after that. If a fault made the seal unreadable,
+      // recovery took the snapshot at the start instead.
       extent = log_format.replay(read_log()).extent
-      expect acknowledged == 3 and extent.snapshot_end < extent.end < 2000
+      expect acknowledged == 3 and extent.snapshot_end < extent.end
+      expect extent.end < 2000
+        or (Fs.read returned :failed(:other) and extent.snapshot_end == first_size)
     }
 
     if loses_power_afterward { power_loss() }
