@@ -62,6 +62,12 @@ spec fn is_kept_and_reported(dropped: [u8]) -> Bool {
 
 // Locks the folder against other processes, recovers if need be, and returns the committed cases.
 pub fn open(folder: Path, may_create: Bool) -> (Journal, Cases) {
+  // A new log is only started once its folder will survive a power cut. No test can show this call
+  // to be missing, as long as io.make_folders syncs the folder too.
+  claim before io.save(_, _, _) {
+    log_format.replay returned _ or io.sync_parent(folder) returned _
+  }
+
   // No file is replaced until each byte of the log has been replayed, or kept and reported.
   claim before io.save(_, _, _) {
     every log_format.replay(log) returned replayed {

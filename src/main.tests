@@ -371,6 +371,16 @@ test "whatever fails, even in a new database, what was acknowledged is kept" wit
   })
 }
 
+test "whatever stops the run that makes the folder, the next run's commit lasts" with scenarios {
+  folder = each("db", "town/db")
+  with_tool(() => {
+    simulate(() => { _ = run_command("run {folder}") })
+    expect run_command("run {folder}", input: add_bakery).exit_code == 0
+    power_loss()
+    expect run_command("list {folder}") == CommandResult { stdout: bakery }
+  })
+}
+
 test "whatever fails as a run compacts by itself, what was acknowledged is kept" with scenarios {
   // The first title leaves the log just short of a compaction, and the second makes one due.
   (first_title, second_title) = ("x".repeat((1 << 20) - 500), "y".repeat(1000))
