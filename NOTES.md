@@ -1,18 +1,7 @@
 # Notes
 
 ## Open questions about the spec
-- **What is in a case?** The spec names a case number and a parcel, and speaks of open cases. Here
-  both keys are whole numbers, and a case also has a status (open or closed) and a title.
-- **Should the engine itself refuse a second open case on a parcel?** It doesn't. It makes sure
-  that a clerk who searched and saw nothing is still right when she commits. What may coexist is
-  her decision.
-- **What of a transaction that just sits on its locks?** It isn't waiting for anyone, so it isn't
-  timed out. It's aborted when the script ends, and those who waited for it go on.
-- **Should cases be readable on a full disk after a crash or a failed commit?** They aren't, since
-  recovery needs room for a second copy, even for `list`. Reading without it could show a commit
-  that was never acknowledged, and that a power cut then removes.
-- **How many clerks may be waiting at once?** There's no limit, but with two separate crowds of a
-  thousand, finding one deadlock can take 30 ms. Less would need an index of who waits for whom.
+None.
 
 ## Rules that must always hold
 1. What I saw and what I saved are what they'd have been if the committed transactions had run one
@@ -27,8 +16,13 @@
 7. Recovery never discards the end of my log without telling me and keeping it, even if it's killed
    partway.
 8. A run saves at most one commit whose acknowledgment it couldn't write.
+9. Damage to a newly written seal alone never costs me a case, or keeps me from reading one.
 
 ## Other rules
+- A case is a number, a parcel, a status (open or closed) and a title. Both keys are whole numbers.
+- A plain `add` doesn't refuse a second open case on a parcel. What may coexist is the clerk's
+  decision, and the engine only makes sure that her search is still right when she commits.
+- An idle transaction isn't timed out.
 - A search also waits for uncommitted writes in its range. It never reads an older version.
 - A change that's refused keeps its lock on the case number, and its transaction stays open.
 - Requests that conflict are served in the order they came, so searches can't starve a writer. A
