@@ -47,6 +47,7 @@ None.
   the log held when it was last closed. So does a seal with no log, even an unreadable seal.
 - If the warning about dropped bytes can't be written, the command exits 3 and leaves the log
   untouched. Each attempt that gets that far keeps another copy of the bytes.
+- A kept file gets the permissions of any new file, and not those of the log.
 - If the seal is missing, damaged or on a bad sector, the log is recovered as after a crash, so
   nothing shows whether whole commits were cut off its end. A seal that the user may not read
   still stops the command, with exit code 3.
