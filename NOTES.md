@@ -6,8 +6,8 @@ None.
 ## Rules that must always hold
 1. What I saw and what I saved are what they'd have been if the committed transactions had run one
    at a time.
-2. Nobody adds, moves, changes or deletes a case in a range that I searched until I'm finished,
-   even if I found nothing there.
+2. Until I'm finished, nobody adds, moves, changes or deletes a case that touches a range that I
+   searched, even if I found nothing there, and what I was refused stays true unless I change it.
 3. Work that has nothing to do with my ranges doesn't wait for me.
 4. Once I'm told that my transaction committed, it's there after any crash, even one during
    recovery.
@@ -17,25 +17,32 @@ None.
    partway.
 8. A run saves at most one commit whose acknowledgment it couldn't write.
 9. Damage to a newly written seal alone never costs me a case, or keeps me from reading one.
+10. An open exclusive case never shares a parcel with another open case, however the clerks' steps
+    interleave, and after any crash.
+11. Transactions that each only add one case and then end never deadlock with each other.
 
 ## Other rules
-- A case is a number, a parcel, a status (open or closed) and a title. Both keys are whole numbers.
-- A plain `add` doesn't refuse a second open case on a parcel. What may coexist is the clerk's
-  decision, and the engine only makes sure that her search is still right when she commits.
+- A case is a number, a run of parcels, a status (open or closed) and a title, and is plain or
+  exclusive. Case numbers and parcels are whole numbers.
+- Two different cases clash if both are open, they share a parcel, and at least one is exclusive. A
+  step that would leave its case in a clash is refused. Plain cases may overlap each other.
 - An idle transaction isn't timed out.
 - A search also waits for uncommitted writes in its range. It never reads an older version.
-- A change that's refused keeps its lock on the case number, and its transaction stays open.
+- A change that's refused keeps its locks, and its transaction stays open. If that's because the
+  case exists, or doesn't, it has only locked the case number.
 - Requests that conflict are served in the order they came, so searches can't starve a writer. A
   request only passes those who are waiting for its transaction anyway.
 - The transaction whose request would close a cycle of waits loses the deadlock. Waiting in line
   behind an earlier request counts as a wait.
-- A change locks the case number, the old parcel and the new parcel in turn, so it may be reported
-  as waiting more than once.
+- A change locks the case number, the old run and the new run in turn, so it may be reported as
+  waiting more than once. For an exclusive case, even a closed one, it shares them with nobody.
 - An `abort` from a waiting clerk queues like any other step.
 - At the end of a script, the oldest transaction that isn't waiting is aborted first. Steps that
   were queued then run, commits included. After a bad line, nothing more runs.
-- A case keeps its number. To renumber one, delete it and add it in one transaction.
-- Only the parcel, status or title that a `change` names is changed, and a title may be empty.
+- A case keeps its number, and stays plain or exclusive. To alter either, delete it and add it in
+  one transaction.
+- `exclusive` after `open` or `closed` is part of the title.
+- Only the run, status or title that a `change` names is changed, and a title may be empty.
 - Control characters in a title are stored, but replaced when they're printed.
 - A commit that was cut off before it was acknowledged may be found afterward. Once a run has opened
   the database, whether it's there is settled, even through another crash.
