@@ -1,26 +1,62 @@
 // Zoning cases, and a table that finds them by case number or by parcel.
+import bytes { Bytes }
 import sorted
+import ./parcel_index { ParcelIndex, Shelf, is_window_of }
 
 // A case number or a parcel number.
 pub type Id = Int where it >= 0
 
 pub type Status = open | closed
 
-pub data Case { number: Id, parcel: Id, status: Status, title: Text }
+// The parcels from `first` to `last`, with both ends included.
+pub data ParcelRun { first: Id, last: Id } where first <= last
+
+pub fn ParcelRun.single(parcel: Id) -> ParcelRun { ParcelRun { first: parcel, last: parcel } }
+
+pub fn ParcelRun.is_single(self) -> Bool { @first == @last }
+
+pub spec fn ParcelRun.has(self, parcel: Int) -> Bool { @first <= parcel <= @last }
+
+pub fn ParcelRun.overlaps(self, other: ParcelRun) -> Bool {
+  claim result == any parcel: Int { @has(parcel) and other.has(parcel) }
+
+  @first <= other.last and other.first <= @last
+}
+
+pub data Case { number: Id, run: ParcelRun, status: Status, title: Text }
+
+pub Case is Bytes {
+  version = 2
+  fn upgrade(take old: CaseV1) -> Case {
+    run = ParcelRun.single(old.parcel)
+    Case { number: old.number, run, status: old.status, title: take old.title }
+  }
+}
+
+// A case as it was saved before there were runs.
+data CaseV1 { number: Id, parcel: Id, status: Status, title: Text }
+
+pub CaseV1 is Bytes
 
 pub type Index = number | parcel
 
+// What a search orders its cases by, before their numbers.
 pub fn Case.key(self, index: Index) -> Id {
   match index {
     :number => @number
-    :parcel => @parcel
+    :parcel => @run.first
   }
 }
 
 // The keys of one index from `low` to `high`, with both ends included.
 pub data Range { index: Index, low: Id, high: Id } where low <= high
 
-pub fn Range.covers(self, case: Case) -> Bool { @low <= case.key(@index) <= @high }
+pub fn Range.covers(self, case: Case) -> Bool {
+  match @index {
+    :number => @low <= case.number <= @high
+    :parcel => case.run.overlaps(ParcelRun { first: @low, last: @high })
+  }
+}
 
 // What a transaction does to one case.
 pub type Write = put(Case) | remove(Id)
@@ -39,26 +75,20 @@ pub spec fn Write.leaves(self) -> Case? {
   }
 }
 
-pub type Cases {
-  by_number: sorted.SortedMap<Int, Case>,
-  by_parcel: sorted.SortedMap<(Int, Int), ()>,  // The keys are (parcel, case number).
-}
-  claim @by_number.is_valid() and @by_parcel.is_valid()
+pub type Cases { by_number: sorted.SortedMap<Int, Case>, by_parcel: ParcelIndex }
+  claim @by_number.is_valid()
   claim every number: Int {
-    if @by_number.get(number) is some(case) {
-      case.number == number and @by_parcel.has((case.parcel, number))
-    }
+    if @by_number.get(number) is some(case) { case.number == number }
   }
-  claim every parcel: Int, number: Int {
-    if @by_parcel.has((parcel, number)) {
-      @by_number.get(number) is some(case) and case.parcel == parcel
-    }
+  claim every shelf: Shelf, start: Int, number: Int {
+    @by_parcel.has(shelf, start, number)
+      == (@by_number.get(number) is some(case) and is_window_of(case, shelf, start))
   }
 
 pub fn Cases.new() -> Cases {
   claim every number: Int { result.get(number) is none }
 
-  Cases { by_number: sorted.SortedMap.new(), by_parcel: sorted.SortedMap.new() }
+  Cases { by_number: sorted.SortedMap.new(), by_parcel: ParcelIndex.new() }
 }
 
 pub fn Cases.size(self) -> Size { @by_number.size }
@@ -75,12 +105,10 @@ pub fn Cases.apply(edit self, take write: Write) {
     other == (old write).number() or @get(other) == (old self).get(other)
   }
 
-  if @by_number.remove(write.number()) is some(earlier) {
-    _ = @by_parcel.remove((earlier.parcel, earlier.number))
-  }
+  if @by_number.remove(write.number()) is some(earlier) { @by_parcel.remove(earlier) }
 
   if take write is :put(case) {
-    _ = @by_parcel.put((case.parcel, case.number), ())
+    @by_parcel.add(case)
     _ = @by_number.put(case.number, case)
   }
 }
@@ -97,7 +125,7 @@ pub fn Cases.apply_all(edit self, take writes: List<Write>) {
   for write in take writes { @apply(write) }
 }
 
-// Returns the cases in the range, in the order of its index, and then by case number.
+// Returns the cases that touch the range, in the order of its index, and then by case number.
 pub fn Cases.search(self, range: Range) -> List<Case> {
   claim every case in result { range.covers(case) and @get(case.number) == case }
   claim every number: Int {
@@ -115,19 +143,23 @@ pub fn Cases.search(self, range: Range) -> List<Case> {
 
       entries.map((_, case) => copy case)
     }
-    :parcel => {
-      entries = @by_parcel.iter().at_least((range.low, 0)).at_most((range.high, Int.max_value()))
-      prove every entry in entries.entries() {
-        range.low <= entry.key.0 <= range.high and @by_parcel.has(entry.key)
-      }
+    :parcel => @on_parcels(ParcelRun { first: range.low, last: range.high })
+  }
+}
 
-      found =
-        entries.map((key, _) => copy @get(key.1) else panic("the index only lists stored cases"))
-      prove found.size == entries.entries().size
-        and every at in 0..found.size { @get(entries.entries()[at].key.1) == found[at] }
-      found
+fn Cases.on_parcels(self, run: ParcelRun) -> List<Case> {
+  claim every case in result { case.run.overlaps(run) and @get(case.number) == case }
+  claim every number: Int {
+    if @get(number) is some(case) and case.run.overlaps(run) {
+      any it in result { it == case }
     }
   }
+
+  numbers = @by_parcel.find(run)
+  var found = numbers.map(it => copy @get(it) else panic("the index only lists stored cases"))
+  found.sort_by(case => (case.run.first, case.number))
+  found.dedup()
+  found
 }
 
 // Visits every case by number, without copying the table.

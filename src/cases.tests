@@ -1,16 +1,19 @@
 type Small = Int where 0 <= it <= 5
-type Step = put(number: Small, parcel: Small) | remove(Small)
+type Parcel = Int where 0 <= it <= 20
+type Step = put(number: Small, a: Parcel, b: Parcel) | remove(Small)
 
-fn open_case(number: Id, parcel: Id) -> Case { Case { number, parcel, status: :open, title: "" } }
+fn open_case(number: Id, a: Id, b: Id) -> Case {
+  Case { number, run: ParcelRun { first: min(a, b), last: max(a, b) }, status: :open, title: "" }
+}
 
-test "searches agree with a plain list" (steps: List<Step>, index: Index, a: Small, b: Small) {
+test "searches agree with a plain list" (steps: List<Step>, index: Index, a: Parcel, b: Parcel) {
   var cases = Cases.new(), model = List<Case>()
   for step in steps {
     match step {
-      :put(number, parcel) => {
-        cases.apply(:put(open_case(number, parcel)))
+      :put(number, one_end, other_end) => {
+        cases.apply(:put(open_case(number, one_end, other_end)))
         model.retain(case => case.number != number)
-        model.push(open_case(number, parcel))
+        model.push(open_case(number, one_end, other_end))
       }
       :remove(number) => {
         cases.apply(:remove(number))
@@ -22,7 +25,10 @@ test "searches agree with a plain list" (steps: List<Step>, index: Index, a: Sma
   (low, high) = (min(a, b), max(a, b))
   expected = match index {
     :number => model.filter(it => low <= it.number <= high).sorted_by(it => it.number)
-    :parcel => model.filter(it => low <= it.parcel <= high).sorted_by(it => (it.parcel, it.number))
+    :parcel => {
+      touching = model.filter(it => max(low, it.run.first) <= min(high, it.run.last))
+      touching.sorted_by(it => (it.run.first, it.number))
+    }
   }
 
   expect cases.search(Range { index, low, high }) == expected
@@ -32,9 +38,9 @@ test "searches agree with a plain list" (steps: List<Step>, index: Index, a: Sma
 test "the least and the greatest keys are found" {
   var cases = Cases.new()
   for key in [Id(0), Int.max_value()] {
-    cases.apply(:put(open_case(key, key)))
+    cases.apply(:put(open_case(key, key, key)))
     for index in Index.all {
-      expect cases.search(Range { index, low: key, high: key }) == [open_case(key, key)]
+      expect cases.search(Range { index, low: key, high: key }) == [open_case(key, key, key)]
     }
   }
 }

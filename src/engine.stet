@@ -1,11 +1,11 @@
 // Transactions, by strict two-phase locking: an operation locks what it reads or writes first, and
 // the locks last until the transaction ends. Nothing here touches the disk.
-import ./cases { Case, Cases, Id, Range, Status, Write }
+import ./cases { Case, Cases, Id, ParcelRun, Range, Status, Write }
 import ./draft { Draft }
 import ./grants { Grants, Kind, Lock, TransactionId, in_way_means_holding }
 import ./locks { Locks, has_no_repeats, someone_can_proceed }
 
-pub type Field = parcel(Id) | status(Status) | title(Text)
+pub type Field = run(ParcelRun) | status(Status) | title(Text)
 
 pub type Change = add(Case) | amend(Id, Field) | delete(Id)
 
@@ -23,12 +23,12 @@ pub type Engine {
   locks: Locks,
   next_id: TransactionId,
 }
-  // Each uncommitted write has locked its case's number, its old parcel and its new one.
+  // Each uncommitted write has locked its case's number, its old run and its new one.
   claim every id, draft in @drafts {
     every number in draft.touched {
       @locks.grants.holds(id, :write_numbers, number)
-        and has_locked_parcel(@locks.grants, id, @committed.get(number))
-        and has_locked_parcel(@locks.grants, id, draft.cases.get(number))
+        and has_locked_run(@locks.grants, id, @committed.get(number))
+        and has_locked_run(@locks.grants, id, draft.cases.get(number))
     }
   }
 
@@ -132,8 +132,8 @@ spec fn has_gained(before: Engine, after: Engine, id: TransactionId, kind: Kind,
   after.locks.grants.holds(id, kind, key) and not before.locks.grants.holds(id, kind, key)
 }
 
-spec fn has_locked_parcel(grants: Grants, id: TransactionId, stored: Case?) -> Bool {
-  if stored is some(case) { grants.holds(id, :write_parcels, case.parcel) }
+spec fn has_locked_run(grants: Grants, id: TransactionId, stored: Case?) -> Bool {
+  if stored is some(case) { grants.holds_all(id, Lock.on_run(case)) }
 }
 
 spec fn Engine.has_searched(self, id: TransactionId, range: Range) -> Bool {
@@ -160,7 +160,7 @@ proof fn written_case_is_unsearched(
   stored: Case?,
 ) {
   require writer != reader and engine.has_searched(reader, range)
-  require has_locked_parcel(engine.locks.grants, writer, stored)
+  require has_locked_run(engine.locks.grants, writer, stored)
   require if stored is some(case) {
     engine.locks.grants.holds(writer, :write_numbers, case.number)
   }
@@ -168,7 +168,8 @@ proof fn written_case_is_unsearched(
   claim not is_in(range, stored)
 
   if stored is some(case) and range.covers(case) {
-    prove engine.locks.grants.holds(reader, Lock.to_read(range).kind, case.key(range.index))
+    spec shared_key = max(case.key(range.index), range.low)
+    prove engine.locks.grants.holds(reader, Lock.to_read(range).kind, shared_key)
   }
 }
 
@@ -290,9 +291,9 @@ pub fn Engine.change(edit self, id: TransactionId, change: Change) -> Outcome {
     return if before is none { :no_such_case } else { :already_exists }
   }
 
-  // A search by parcel would notice the case leave one parcel, or arrive at another.
-  if before is some(case) { @acquire(id, Lock.on_parcel(case.parcel)) }
-  if write is :put(case) { @acquire(id, Lock.on_parcel(case.parcel)) }
+  // A search by parcel would notice the case leave one run, or arrive at another.
+  if before is some(case) { @acquire(id, Lock.on_run(case)) }
+  if write is :put(case) { @acquire(id, Lock.on_run(case)) }
   @record(id, write)
   :done
 }
@@ -300,8 +301,8 @@ pub fn Engine.change(edit self, id: TransactionId, change: Change) -> Outcome {
 // Puts a write in a transaction's draft, once it has all the locks for it.
 fn Engine.record(edit self, id: TransactionId, take write: Write) {
   proved require @is_open(id) and @locks.grants.holds(id, :write_numbers, write.number())
-  proved require has_locked_parcel(@locks.grants, id, @view(id, write.number()))
-  proved require has_locked_parcel(@locks.grants, id, write.leaves())
+  proved require has_locked_run(@locks.grants, id, @view(id, write.number()))
+  proved require has_locked_run(@locks.grants, id, write.leaves())
   claim identical(@committed, old @committed) and identical(@locks, old @locks)
   claim @is_open(id) and leaves_others_alone(old self, self, id)
   claim every number: Id {
@@ -466,18 +467,17 @@ spec fn Change.turns(self, before: Case?, after: Case?) -> Bool {
     :amend(_, field) => before is some(was)
       and after is some(now)
       and now.number == was.number
-      and now.parcel == (if field is :parcel(parcel) { parcel } else { was.parcel })
+      and now.run == (if field is :run(run) { run } else { was.run })
       and now.status == (if field is :status(status) { status } else { was.status })
       and now.title == (if field is :title(title) { title } else { was.title })
   }
 }
 
-// The lock is on just the case's number, its old parcel or its new one.
+// The lock is on just the case's number, its old run or its new one.
 spec fn Change.needs(self, before: Case?, lock: Lock) -> Bool {
   lock == Lock.on_number(@number())
-    or (before is some(was) and lock == Lock.on_parcel(was.parcel))
-    or (self is :add(case) and lock == Lock.on_parcel(case.parcel))
-    or (self is :amend(_, :parcel(parcel)) and lock == Lock.on_parcel(parcel))
+    or (before is some(was) and lock == Lock.on_run(was))
+    or (@write_over(before) is some(:put(now)) and lock == Lock.on_run(now))
 }
 
 // Returns none if the change needs the case to exist and it doesn't, or the other way around.
@@ -495,7 +495,7 @@ fn Change.write_over(self, before: Case?) -> Write? {
     :amend(_, field) => {
       case = try before
       :put(match field {
-        :parcel(parcel) => Case { ..case, parcel }
+        :run(run) => Case { ..case, run }
         :status(status) => Case { ..case, status }
         :title(title) => Case { ..case, title }
       })

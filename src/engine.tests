@@ -1,6 +1,10 @@
 type DiskDown {}
 
-fn open_case(number: Id, parcel: Id) -> Case { Case { number, parcel, status: :open, title: "" } }
+fn open_case(number: Id, parcel: Id) -> Case {
+  Case { number, run: ParcelRun.single(parcel), status: :open, title: "" }
+}
+
+fn move_to(first: Id, last: Id) -> Field { :run(ParcelRun { first, last }) }
 
 fn parcels(low: Id, high: Id) -> Range { Range { index: :parcel, low, high } }
 
@@ -28,8 +32,9 @@ test "two clerks who both saw an empty run of parcels can't both file a case" {
 test "a change waits for a search that would notice it" {
   (range, change) = each(
     (parcels(10, 20), Change.add(open_case(7, 10))),
-    (parcels(10, 20), Change.amend(1, :parcel(20))),
-    (parcels(50, 50), Change.amend(1, :parcel(20))),
+    (parcels(10, 20), Change.amend(1, move_to(20, 20))),
+    (parcels(10, 20), Change.amend(1, move_to(5, 25))),
+    (parcels(50, 50), Change.amend(1, move_to(20, 20))),
     (parcels(50, 50), Change.amend(1, :status(:closed))),
     (parcels(50, 50), Change.delete(1)),
     (numbers(5, 9), Change.add(open_case(7, 99))),
@@ -51,7 +56,7 @@ test "work just outside a searched range carries on" {
   var engine = two_clerks()
   _ = engine.search(1, parcels(10, 20))
   expect engine.change(2, :add(open_case(10, 9))) == :done
-  expect engine.change(2, :amend(1, :parcel(21))) == :done
+  expect engine.change(2, :amend(1, move_to(21, 21))) == :done
 }
 
 test "a refused change keeps what it saw from changing" {
@@ -64,7 +69,7 @@ test "a refused change keeps what it saw from changing" {
 test "a transaction sees its own writes, and an abort drops them" {
   var engine = two_clerks()
   _ = engine.change(1, :add(open_case(2, 60)))
-  _ = engine.change(1, :amend(1, :parcel(70)))
+  _ = engine.change(1, :amend(1, move_to(70, 70)))
   expect engine.search(1, parcels(0, 99)) == [open_case(2, 60), open_case(1, 70)]
   _ = engine.change(1, :delete(2))
   expect engine.search(1, numbers(0, 99)) == [open_case(1, 70)]

@@ -1,7 +1,7 @@
 // The kinds of lock, when two of them conflict, and who holds which.
 //
 // A lock covers keys and not stored cases, so an empty gap is locked like any other range.
-import ./cases { Id, Range }
+import ./cases { Case, Id, Range }
 import ./key_set { KeySet }
 
 pub type TransactionId = Int
@@ -50,10 +50,10 @@ pub fn Lock.on_number(number: Id) -> Lock {
   Lock { kind: :write_numbers, low: number, high: number }
 }
 
-pub fn Lock.on_parcel(parcel: Id) -> Lock {
-  claim every key: Int { result.covers(:write_parcels, key) == (key == parcel) }
+pub fn Lock.on_run(case: Case) -> Lock {
+  claim every key: Int { result.covers(:write_parcels, key) == case.run.has(key) }
 
-  Lock { kind: :write_parcels, low: parcel, high: parcel }
+  Lock { kind: :write_parcels, low: case.run.first, high: case.run.last }
 }
 
 pub spec fn Lock.covers(self, kind: Kind, key: Int) -> Bool {

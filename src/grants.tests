@@ -1,22 +1,28 @@
+import ./cases { ParcelRun }
+
 fn parcels(low: Id, high: Id) -> Lock { Lock.to_read(Range { index: :parcel, low, high }) }
+
+fn on_parcel(parcel: Id) -> Lock {
+  Lock.on_run(Case { number: 7, run: ParcelRun.single(parcel), status: :open, title: "" })
+}
 
 test "a search keeps writers out of its range, ends included, and nowhere else" {
   var grants = Grants.new()
   grants.grant(1, parcels(10, 20))
-  for parcel in [Id(10), 15, 20] { expect grants.blockers(2, Lock.on_parcel(parcel)) == [1] }
-  for parcel in [Id(9), 21] { expect grants.blockers(2, Lock.on_parcel(parcel)).is_empty() }
+  for parcel in [Id(10), 15, 20] { expect grants.blockers(2, on_parcel(parcel)) == [1] }
+  for parcel in [Id(9), 21] { expect grants.blockers(2, on_parcel(parcel)).is_empty() }
 
   expect not grants.blocks(1, Lock.on_number(15)) and not grants.blocks(1, parcels(10, 20))
-  expect grants.blockers(1, Lock.on_parcel(15)).is_empty()
+  expect grants.blockers(1, on_parcel(15)).is_empty()
 
   grants.release_all(1)
-  expect grants.blockers(2, Lock.on_parcel(15)).is_empty()
+  expect grants.blockers(2, on_parcel(15)).is_empty()
 }
 
 test "writers share a parcel, but not a case number" {
   var grants = Grants.new()
   grants.grant(1, Lock.on_number(7))
-  grants.grant(1, Lock.on_parcel(15))
+  grants.grant(1, on_parcel(15))
   expect grants.blocks(1, Lock.on_number(7)) and grants.blocks(1, parcels(0, 15))
-  expect not grants.blocks(1, Lock.on_parcel(15))
+  expect not grants.blocks(1, on_parcel(15))
 }

@@ -1,10 +1,12 @@
 import system { FakeDisk }
 import unix { FakeStderr }
-import ./cases { Case, Id, Range }
+import ./cases { Case, Id, ParcelRun, Range }
 
 with Fs, Disk, FileInfo, FileControl = FakeDisk.new(), Stderr = FakeStderr.new()
 
-fn put(number: Id) -> Write { :put(Case { number, parcel: 9, status: :open, title: "" }) }
+fn put(number: Id) -> Write {
+  :put(Case { number, run: ParcelRun.single(9), status: :open, title: "" })
+}
 
 // Opens the database, makes these commits, and closes it.
 fn commit_all(commits: List<List<Write>>) {
@@ -247,7 +249,7 @@ test "a large log isn't compacted again until its commits outgrow its snapshot" 
   var compacted_after = List<Int>()
   title = "x".repeat(min_bytes_to_compact * 3 / 5)
   for number in 1..=6 {
-    writes: List<Write> = [:put(Case { number, parcel: 9, status: :open, title })]
+    writes: List<Write> = [:put(Case { number, run: ParcelRun.single(9), status: :open, title })]
     cases.apply_all(writes)
     journal.append(writes)
     journal.compact_if_due(cases)
@@ -271,7 +273,7 @@ type Runs = List<Run> where it.size <= 6
 // Each case's parcel is the commit that wrote it, so a stale case can't pass for a later one.
 fn parcels_of(cases: Cases) -> Map<Int, Int> {
   var parcels = Map<Int, Int>()
-  cases.each(case => parcels[case.number] = case.parcel)
+  cases.each(case => parcels[case.number] = case.run.first)
   parcels
 }
 
@@ -295,7 +297,13 @@ test "any mix of commits, compactions and crashes keeps just what it should" (ru
         }
 
         serial += 1
-        case = Case { number: added, parcel: serial, status: :open, title: "x".repeat(700) }
+        case = Case {
+          number: added,
+          run: ParcelRun.single(serial),
+          status: :open,
+          title: "x".repeat(700),
+        }
+
         writes: List<Write> = [:remove(removed), :put(case)]
         cases.apply_all(writes)
         possible.push(parcels_of(cases))

@@ -1,7 +1,7 @@
-import ./cases { Case, Id, Range }
+import ./cases { Case, Id, ParcelRun, Range }
 
 fn put(number: Id) -> Write {
-  :put(Case { number, parcel: 9, status: :open, title: "Café" })
+  :put(Case { number, run: ParcelRun.single(9), status: :open, title: "Café" })
 }
 
 fn all_of(cases: Cases) -> List<Case> {

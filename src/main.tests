@@ -146,6 +146,17 @@ test "a database that an earlier build wrote still opens, with no recovery" with
   })
 }
 
+test "a case from an earlier build can be given a run, which is kept" with scenarios {
+  expected = "case 1 parcel 100..120 open Bakery\ncase 3 parcel 900 closed Café\n"
+  with_tool(() => {
+    write_file("db/cases.log", from_hex(sample_log))
+    write_file("db/cases.seal", from_hex(sample_seals[2]))
+    _ = run_command("run db", input: "a begin\na change 1 parcel 100..120\na commit")
+    expect read_log().starts_with(from_hex(sample_log)) and listed() == expected
+    expect run_command("compact db") == CommandResult {} and listed() == expected
+  })
+}
+
 test "a running script keeps others out, and a kill leaves only its commits" with scenarios {
   with_tool(() => {
     process = start_command("run db")
@@ -191,9 +202,9 @@ test "commits that are zeroed after a kill are reported, and their bytes kept" w
     dropped = log[log_format.replay(log).extent.end..]
 
     expect run_command("list db")
-      == CommandResult { stdout: first_cases(87), stderr: warning(dropped.size, 1) }
+      == CommandResult { stdout: first_cases(89), stderr: warning(dropped.size, 1) }
     power_loss()
-    expect listed() == first_cases(87)
+    expect listed() == first_cases(89)
     expect read_file_bytes("db/cases.dropped.1") == dropped
   })
 }
@@ -506,7 +517,7 @@ test "lost output is still reported if the log can't be sealed afterward"
       Stdin = FakeStdin.new(""),
       Env = FakeEnv { arguments: ["run", "db", "script"], trusts_arguments: true } {
   io.save("script", add_cases(3))
-  Fs.free_bytes = 80  // That holds a log with one commit.
+  Fs.free_bytes = 90  // That holds a log with one commit.
   expect main() == 101
   expect io.list_names("db") == ["cases.log"]
 }

@@ -1,5 +1,5 @@
 // The lines of a script. Each is a clerk's name and what that clerk does next.
-import ./cases { Case, Id, Index, Range, Status }
+import ./cases { Case, Id, Index, ParcelRun, Range, Status }
 import ./engine { Change, Field }
 
 pub type Action = begin | search(Range) | change(Change) | commit | abort
@@ -75,24 +75,35 @@ fn Words.range(edit self) -> Range {
     else => fail SyntaxError.bad_index
   }
 
+  (low, high) = @ends()
+  Range { index, low, high }
+}
+
+fn Words.run(edit self) -> ParcelRun {
+  (first, last) = @ends()
+  ParcelRun { first, last }
+}
+
+// Reads `LOW..HIGH`, or one number that's both.
+fn Words.ends(edit self) -> (Id, Id) {
   word = @next()
   (first, last) = word.cut_text("..")
   (low, high) = (parse_id(first), parse_id(last else first))
   if low > high { fail SyntaxError.backward_range }
-  Range { index, low, high }
+  (low, high)
 }
 
 fn Words.case(edit self) -> Case {
   number = parse_id(@next())
   if @next() != "parcel" { fail SyntaxError.bad_case }
-  parcel = parse_id(@next())
+  run = @run()
   status = parse_status(@next())
-  Case { number, parcel, status, title: @rest() }
+  Case { number, run, status, title: @rest() }
 }
 
 fn Words.field(edit self) -> Field {
   match @next() {
-    "parcel" => :parcel(parse_id(@next()))
+    "parcel" => :run(@run())
     "status" => :status(parse_status(@next()))
     "title" => :title(@rest())
     else => fail SyntaxError.bad_field

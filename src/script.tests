@@ -1,7 +1,7 @@
 fn action_of(line: Str) -> Action? { parse(line)?.action }
 
 fn add_titled(title: Str) -> Action {
-  :change(:add(Case { number: 7, parcel: 12, status: :open, title }))
+  :change(:add(Case { number: 7, run: ParcelRun.single(12), status: :open, title }))
 }
 
 test action_of {
@@ -14,8 +14,10 @@ test action_of {
   "ann search cases 0..9"          => :search(Range { index: :number, low: 0, high: 9 })
   "ann search parcels 12"          => :search(Range { index: :parcel, low: 12, high: 12 })
   "ann add 7 parcel 12 open O'Neil's  café #2" => add_titled("O'Neil's  café #2")
+  "ann add 7 parcel 12..12 open"   => add_titled("")
   "ann add 7 parcel 12 open"       => add_titled("")
-  "ann change 7 parcel 13"         => :change(:amend(7, :parcel(13)))
+  "ann change 7 parcel 13"         => :change(:amend(7, :run(ParcelRun.single(13))))
+  "ann change 7 parcel 13..20"     => :change(:amend(7, :run(ParcelRun { first: 13, last: 20 })))
   "ann change 7 status closed"     => :change(:amend(7, :status(:closed)))
   "ann change 7 title Old mill"    => :change(:amend(7, :title("Old mill")))
   "ann delete 9223372036854775807" => :change(:delete(Int.max_value()))
@@ -38,6 +40,10 @@ test error_in {
   "ann search parcels 5.."       => :bad_number
   "ann search titles 1..2"       => :bad_index
   "ann search cases 9..1"        => :backward_range
+  "ann add 7 parcel 9..1 open"   => :backward_range
+  "ann change 7 parcel 9..1"     => :backward_range
+  "ann add 7 parcel 1.. open"    => :bad_number
+  "ann add 7..8 parcel 1 open"   => :bad_number
   "ann add 7 12 open"            => :bad_case
   "ann add 7 parcel 12 Bakery"   => :bad_status
   "ann change 7 number 8"        => :bad_field

@@ -1,5 +1,5 @@
 import random
-import ./cases { Id, Range, Status }
+import ./cases { Id, ParcelRun, Range, Status }
 import ./grants { Kind, Lock }
 import ./lock_model { LockModel, Verdict }
 import ./script { Action }
@@ -15,6 +15,19 @@ fn play(steps: Str) -> Text {
 
   sessions.finish(_ => {}, (done, event) => out.append(transcript.lines(done, event)))
   out.join("\n")
+}
+
+// Plays the steps in a transcript, and expects just that transcript. A step that waited or was
+// queued is printed again when it runs, but is only given once.
+fn expect_transcript(expected: Str) {
+  var steps = List<Text>(), unfinished = Set<Text>()
+  for line in expected.lines() {
+    (step, some(answer)) = line.cut_text(" -> ") else continue
+    if not unfinished.swap_remove(step) { steps.push(step) }
+    if answer.starts_with("waits") or answer == "queued" { unfinished.add(step) }
+  }
+
+  expect play(steps.join("\n")) == expected
 }
 
 test "a waiting clerk's steps queue, and run when the lock is free" {
@@ -114,6 +127,37 @@ test "a clerk's steps have to be between a begin and its end" {
   expect play("ann begin\nann begin") fails OrderError.already_begun
 }
 
+test "a move locks the old run and then the new one, and not the parcels between" {
+  expect_transcript("""
+    ann begin -> ok
+    ann add 1 parcel 100..120 open Mall -> ok
+    ann commit -> committed
+    bob begin -> ok
+    bob search parcels 120..130 -> found 1
+      case 1 parcel 100..120 open Mall
+    cyd begin -> ok
+    cyd search parcels 910 -> found 0
+    dee begin -> ok
+    dee search parcels 121..899 -> found 0
+    ann begin -> ok
+    ann add 2 parcel 100..119 open Kiosk -> ok
+    ann change 1 parcel 900..910 -> waits for bob
+    bob commit -> committed
+    ann change 1 parcel 900..910 -> waits for cyd
+    cyd commit -> committed
+    ann change 1 parcel 900..910 -> ok
+    ann commit -> committed
+    dee search parcels 120..900 -> found 1
+      case 1 parcel 900..910 open Mall
+    dee commit -> committed
+    """)
+}
+
+fn touching(stored: [Case], low: Id, high: Id) -> List<Case> {
+  found = stored.filter(it => max(low, it.run.first) <= min(high, it.run.last))
+  found.sorted_by(it => (it.run.first, it.number))
+}
+
 // The model: one transaction at a time, on a plain list, with no locks.
 fn run_alone(edit stored: List<Case>, action: Action) -> Event {
   match action {
@@ -122,8 +166,7 @@ fn run_alone(edit stored: List<Case>, action: Action) -> Event {
     :abort => :aborted
     :search(Range { index: :number, low, high }) =>
       :found(stored.filter(it => low <= it.number <= high).sorted_by(it => it.number))
-    :search(Range { index: :parcel, low, high }) =>
-      :found(stored.filter(it => low <= it.parcel <= high).sorted_by(it => (it.parcel, it.number)))
+    :search(Range { index: :parcel, low, high }) => :found(touching(stored, low, high))
     :change(:add(case)) => {
       if stored.any(it => it.number == case.number) { return :changed(:already_exists) }
       stored.push(case)
@@ -137,7 +180,7 @@ fn run_alone(edit stored: List<Case>, action: Action) -> Event {
     :change(:amend(number, field)) => {
       at = stored.find_where(it => it.number == number) else return :changed(:no_such_case)
       match field {
-        :parcel(parcel) => stored[at].parcel = parcel
+        :run(run) => stored[at].run = run
         :status(status) => stored[at].status = status
         :title(title) => stored[at].title = title
       }
@@ -150,14 +193,19 @@ fn run_alone(edit stored: List<Case>, action: Action) -> Event {
 // Picks an action whose case numbers and parcels are from `base` to `base + 7`.
 fn random_action(edit rng: random.Rng, base: Id) -> Action {
   (a, b) = (base + rng.below(8), base + rng.below(8))
+  run = ParcelRun {
+    first: b,
+    last: if rng.below(2) == 0 { b } else { b + rng.below(base + 8 - b) },
+  }
+
   match rng.below(14) {
     0 | 1 | 2 => :commit
     3 => :abort
     4 => :search(Range { index: :number, low: min(a, b), high: max(a, b) })
     5 | 6 => :search(Range { index: :parcel, low: min(a, b), high: max(a, b) })
     7 => :search(Range { index: :number, low: a, high: a })
-    8 | 9 => :change(:add(Case { number: a, parcel: b, status: :open, title: "" }))
-    10 => :change(:amend(a, :parcel(b)))
+    8 | 9 => :change(:add(Case { number: a, run, status: :open, title: "" }))
+    10 => :change(:amend(a, :run(run)))
     11 => :change(:amend(a, :status(:closed)))
     12 => :change(:amend(a, :title("{rng.below(1000)}")))
     else => :change(:delete(a))
@@ -229,7 +277,8 @@ fn locks_for(action: Action, view: [Case]) -> List<Lock> {
       var after = copy view, locks: List<Lock> = [one_key(:write_numbers, change.number())]
       if run_alone(edit after, action) != :changed(:done) { return locks }
       for case in view + after {
-        if case.number == change.number() { locks.push(one_key(:write_parcels, case.parcel)) }
+        if case.number != change.number() { continue }
+        locks.push(Lock { kind: :write_parcels, low: case.run.first, high: case.run.last })
       }
 
       locks

@@ -1,0 +1,85 @@
+// Finds the cases that touch some parcels, without going through any that don't.
+//
+// Each case's run is covered by two windows of the same length, a power of two. One starts where
+// the run starts, and the other ends where it ends, so 100..120 is 100..115 and 105..120. Windows
+// of one length share a shelf, in order, and there those that touch a range are all side by side.
+import sorted
+import ./cases { Case, Id, ParcelRun }
+
+// Each window on a shelf covers the parcels from its start to `start + reach`.
+pub data Shelf { reach: Id }
+
+pub type ParcelIndex {
+  shelves: Map<Shelf, sorted.SortedMap<(Int, Int), ()>>,  // The keys are (start, case number).
+}
+  claim every _, windows in @shelves { windows.is_valid() }
+
+fn reach_for(run: ParcelRun) -> Id {
+  // The two windows stay inside the run, and leave no gap between them.
+  claim result <= run.last - run.first <= 2 * result + 1
+
+  (1 << ((run.last - run.first) / 2).bit_width()) - 1
+}
+
+fn shelf_for(case: Case) -> Shelf { Shelf { reach: reach_for(case.run) } }
+
+pub spec fn is_window_of(case: Case, shelf: Shelf, start: Int) -> Bool {
+  shelf == shelf_for(case) and (start == case.run.first or start == case.run.last - shelf.reach)
+}
+
+pub spec fn ParcelIndex.has(self, shelf: Shelf, start: Int, number: Int) -> Bool {
+  @shelves.get(shelf) is some(windows) and windows.has((start, number))
+}
+
+pub fn ParcelIndex.new() -> ParcelIndex {
+  claim every shelf: Shelf, start: Int, number: Int { not result.has(shelf, start, number) }
+
+  ParcelIndex { shelves: Map() }
+}
+
+pub fn ParcelIndex.add(edit self, case: Case) {
+  claim every shelf: Shelf, start: Int, number: Int {
+    @has(shelf, start, number)
+      == ((old self).has(shelf, start, number)
+        or (number == case.number and is_window_of(case, shelf, start)))
+  }
+
+  shelf = shelf_for(case)
+  edit windows = @shelves.get_or_insert(shelf, sorted.SortedMap.new())
+  _ = windows.put((case.run.first, case.number), ())
+  if not case.run.is_single() {
+    _ = windows.put((case.run.last - shelf.reach, case.number), ())
+  }
+}
+
+pub fn ParcelIndex.remove(edit self, case: Case) {
+  claim every shelf: Shelf, start: Int, number: Int {
+    @has(shelf, start, number)
+      == ((old self).has(shelf, start, number)
+        and not (number == case.number and is_window_of(case, shelf, start)))
+  }
+
+  shelf = shelf_for(case)
+  edit windows = @shelves.get(shelf) else panic("only a case that was added is removed")
+  _ = windows.remove((case.run.first, case.number))
+  if not case.run.is_single() {
+    _ = windows.remove((case.run.last - shelf.reach, case.number))
+  }
+}
+
+// Returns the numbers of the cases that share a parcel with the run. One may be listed twice.
+pub fn ParcelIndex.find(self, run: ParcelRun) -> List<Int> {
+  claim every number: Int {
+    result.has(number) == any shelf: Shelf, start: Int {
+      @has(shelf, start, number) and run.first - shelf.reach <= start <= run.last
+    }
+  }
+
+  var numbers = List<Int>()
+  for shelf, windows in @shelves {
+    later = windows.iter().at_least((run.first - shelf.reach, Int.min_value()))
+    numbers.append(later.at_most((run.last, Int.max_value())).map((key, _) => key.1))
+  }
+
+  numbers
+}
