@@ -23,7 +23,13 @@ pub fn ParcelRun.overlaps(self, other: ParcelRun) -> Bool {
   @first <= other.last and other.first <= @last
 }
 
-pub data Case { number: Id, run: ParcelRun, status: Status, title: Text }
+pub data Case {
+  number: Id,
+  run: ParcelRun,
+  is_exclusive: Bool = false,
+  status: Status,
+  title: Text,
+}
 
 pub Case is Bytes {
   version = 2

@@ -467,6 +467,7 @@ spec fn Change.turns(self, before: Case?, after: Case?) -> Bool {
     :amend(_, field) => before is some(was)
       and after is some(now)
       and now.number == was.number
+      and now.is_exclusive == was.is_exclusive
       and now.run == (if field is :run(run) { run } else { was.run })
       and now.status == (if field is :status(status) { status } else { was.status })
       and now.title == (if field is :title(title) { title } else { was.title })

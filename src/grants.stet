@@ -6,16 +6,17 @@ import ./key_set { KeySet }
 
 pub type TransactionId = Int
 
-pub type Kind = read_numbers | write_numbers | read_parcels | write_parcels
+pub type Kind = read_numbers | write_numbers | read_parcels | write_parcels | exclusive_parcels
 
-// Two transactions may write to the same parcel, as long as nobody else has searched it. If
-// they're writing the same case, their locks on its number keep them apart.
+// Two transactions may write plain cases to the same parcel, as long as nobody else has searched
+// it. If they're writing the same case, their locks on its number keep them apart.
 pub table clash(a: Kind, b: Kind) -> Bool {
-  :write_numbers | :read_numbers or :write_numbers => true
-  :read_numbers  | :write_numbers                  => true
-  :write_parcels | :read_parcels                   => true
-  :read_parcels  | :write_parcels                  => true
-  _              | _                               => false
+  :write_numbers     | :read_numbers or :write_numbers      => true
+  :read_numbers      | :write_numbers                       => true
+  :write_parcels     | :read_parcels or :exclusive_parcels  => true
+  :read_parcels      | :write_parcels or :exclusive_parcels => true
+  :exclusive_parcels | :read_parcels or :write_parcels or :exclusive_parcels => true
+  _                  | _                                    => false
 }
 
 claim every a: Kind, b: Kind { clash(a, b) == clash(b, a) }
@@ -23,7 +24,7 @@ claim every a: Kind, b: Kind { clash(a, b) == clash(b, a) }
 // Searches never hold each other up, and a case number has nothing to do with a parcel's.
 claim every a: Kind, b: Kind {
   if clash(a, b) {
-    (a is :write_numbers | :write_parcels or b is :write_numbers | :write_parcels)
+    (a is not :read_numbers | :read_parcels or b is not :read_numbers | :read_parcels)
       and (a is :read_numbers | :write_numbers) == (b is :read_numbers | :write_numbers)
   }
 }
@@ -51,9 +52,13 @@ pub fn Lock.on_number(number: Id) -> Lock {
 }
 
 pub fn Lock.on_run(case: Case) -> Lock {
-  claim every key: Int { result.covers(:write_parcels, key) == case.run.has(key) }
+  claim every key: Int {
+    result.covers(:write_parcels, key) == (case.run.has(key) and not case.is_exclusive)
+      and result.covers(:exclusive_parcels, key) == (case.run.has(key) and case.is_exclusive)
+  }
 
-  Lock { kind: :write_parcels, low: case.run.first, high: case.run.last }
+  kind: Kind = if case.is_exclusive { :exclusive_parcels } else { :write_parcels }
+  Lock { kind, low: case.run.first, high: case.run.last }
 }
 
 pub spec fn Lock.covers(self, kind: Kind, key: Int) -> Bool {

@@ -1,4 +1,4 @@
-import ./cases { ParcelRun }
+import ./cases { ParcelRun, Status }
 
 fn parcels(low: Id, high: Id) -> Lock { Lock.to_read(Range { index: :parcel, low, high }) }
 
@@ -25,4 +25,14 @@ test "writers share a parcel, but not a case number" {
   grants.grant(1, on_parcel(15))
   expect grants.blocks(1, Lock.on_number(7)) and grants.blocks(1, parcels(0, 15))
   expect not grants.blocks(1, on_parcel(15))
+}
+
+test "the lock for an exclusive case shares its parcels with no other lock" {
+  run = ParcelRun { first: 10, last: 20 }
+  lock =
+    Lock.on_run(Case { number: 7, run, is_exclusive: true, status: each(Status.all), title: "" })
+  var grants = Grants.new()
+  grants.grant(1, lock)
+  expect [lock, on_parcel(10), parcels(20, 30)].all(it => grants.blocks(1, it))
+  expect not [Lock.on_number(15), on_parcel(9), parcels(21, 30)].any(it => grants.blocks(1, it))
 }

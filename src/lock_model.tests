@@ -15,7 +15,7 @@ fn is_on_numbers(kind: Kind) -> Bool { kind is :read_numbers | :write_numbers }
 fn are_in_conflict(a: Lock, b: Lock) -> Bool {
   max(a.low, b.low) <= min(a.high, b.high)
     and is_on_numbers(a.kind) == is_on_numbers(b.kind)
-    and (a.kind != b.kind or a.kind == :write_numbers)
+    and (a.kind != b.kind or a.kind is :write_numbers | :exclusive_parcels)
 }
 
 fn LockModel.holders(self, asker: Str, lock: Lock) -> List<Text> {

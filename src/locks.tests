@@ -85,7 +85,7 @@ test "every answer and wake-up matches a graph of waits" (seed: Int, transaction
     var ends = rng.below(6) == 0
     if not ends and not locks.is_waiting(id) {
       low = rng.below(5)
-      lock = Lock { kind: Kind.all[rng.below(4)], low, high: low + rng.below(3) }
+      lock = Lock { kind: Kind.all[rng.below(Kind.all.size)], low, high: low + rng.below(3) }
       verdict = model.request("{id}", lock)
       match locks.request(id, lock) {
         :granted => expect verdict == :proceeds

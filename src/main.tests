@@ -77,6 +77,17 @@ test "a bad line stops the script, and only earlier commits are kept" with scena
   })
 }
 
+test "a backward run is a bad line" with scenarios {
+  input =
+    "ann begin\nann add 1 parcel 100..120 exclusive open\nann change 1 parcel 120..100\nann commit"
+  stdout = "ann begin -> ok\nann add 1 parcel 100..120 exclusive open -> ok\n"
+  with_tool(() => {
+    expect run_command("run db", input: input)
+      == CommandResult { ..failure(1, "line 3: the range ends before it starts"), stdout }
+    expect listed() == ""
+  })
+}
+
 test "a missing script or database is reported, and nothing is created" with scenarios {
   with_tool(() => {
     expect run_command("run db x") == failure(2, "\"x\": no such file or folder")
@@ -202,9 +213,9 @@ test "commits that are zeroed after a kill are reported, and their bytes kept" w
     dropped = log[log_format.replay(log).extent.end..]
 
     expect run_command("list db")
-      == CommandResult { stdout: first_cases(89), stderr: warning(dropped.size, 1) }
+      == CommandResult { stdout: first_cases(90), stderr: warning(dropped.size, 1) }
     power_loss()
-    expect listed() == first_cases(89)
+    expect listed() == first_cases(90)
     expect read_file_bytes("db/cases.dropped.1") == dropped
   })
 }
@@ -328,8 +339,8 @@ const move_and_add = """
   bob begin
   bob add 9 parcel 9 open Uncommitted
   ann begin
-  ann change 1 parcel 106
-  ann add 2 parcel 105 open Mill
+  ann change 1 parcel 106..110
+  ann add 2 parcel 100..105 exclusive open Mill
   ann commit
   """
 
@@ -373,7 +384,11 @@ fn expect_recovery_to(allowed: [Text]) {
 }
 
 test "whatever fails, even in a new database, what was acknowledged is kept" with scenarios {
-  states: List<Text> = ["", bakery, "case 1 parcel 106 open Bakery\ncase 2 parcel 105 open Mill\n"]
+  states: List<Text> = [
+    "",
+    bakery,
+    "case 1 parcel 106..110 open Bakery\ncase 2 parcel 100..105 exclusive open Mill\n",
+  ]
   with_tool(() => {
     result = simulate(() => run_command("run db", input: "{add_bakery}{move_and_add}"))
     acknowledged = result.stdout.count("-> committed")
@@ -399,9 +414,9 @@ test "whatever fails as a run compacts by itself, what was acknowledged is kept"
   // When Ann commits, Bob has written, Cyd is waiting for him, and Dee will never commit.
   steps = """
     bob begin
-    bob add 2 parcel 7 open Mill
+    bob add 2 parcel 6..7 exclusive open Mill
     cyd begin
-    cyd change 2 parcel 8
+    cyd change 2 parcel 7..8
     cyd commit
     dee begin
     dee add 9 parcel 9 open Uncommitted
@@ -416,8 +431,8 @@ test "whatever fails as a run compacts by itself, what was acknowledged is kept"
   states: List<Text> = [
     "case 1 parcel 1 open {first_title}\n",
     anns_case,
-    "case 2 parcel 7 open Mill\n{anns_case}",
-    "case 2 parcel 8 open Mill\n{anns_case}",
+    "case 2 parcel 6..7 exclusive open Mill\n{anns_case}",
+    "case 2 parcel 7..8 exclusive open Mill\n{anns_case}",
   ]
 
   loses_power_afterward = each(false, true)

@@ -97,8 +97,10 @@ fn Words.case(edit self) -> Case {
   number = parse_id(@next())
   if @next() != "parcel" { fail SyntaxError.bad_case }
   run = @run()
-  status = parse_status(@next())
-  Case { number, run, status, title: @rest() }
+  word = @next()
+  is_exclusive = word == "exclusive"
+  status = parse_status(if is_exclusive { @next() } else { word })
+  Case { number, run, is_exclusive, status, title: @rest() }
 }
 
 fn Words.field(edit self) -> Field {

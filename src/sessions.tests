@@ -153,6 +153,20 @@ test "a move locks the old run and then the new one, and not the parcels between
     """)
 }
 
+test "plain writers share parcels, but an exclusive case waits for them, even a closed one" {
+  expect_transcript("""
+    ann begin -> ok
+    bob begin -> ok
+    ann add 1 parcel 10..20 open Orchard -> ok
+    bob add 2 parcel 15..30 open Barn -> ok
+    ann add 3 parcel 25..40 exclusive open Quarry -> waits for bob
+    bob add 4 parcel 0..10 exclusive closed Well -> aborted: deadlock with ann
+    ann add 3 parcel 25..40 exclusive open Quarry -> ok
+    bob commit -> skipped: the transaction was aborted
+    ann commit -> committed
+    """)
+}
+
 fn touching(stored: [Case], low: Id, high: Id) -> List<Case> {
   found = stored.filter(it => max(low, it.run.first) <= min(high, it.run.last))
   found.sorted_by(it => (it.run.first, it.number))
@@ -204,9 +218,12 @@ fn random_action(edit rng: random.Rng, base: Id) -> Action {
     4 => :search(Range { index: :number, low: min(a, b), high: max(a, b) })
     5 | 6 => :search(Range { index: :parcel, low: min(a, b), high: max(a, b) })
     7 => :search(Range { index: :number, low: a, high: a })
-    8 | 9 => :change(:add(Case { number: a, run, status: :open, title: "" }))
+    8 | 9 => {
+      status: Status = if rng.below(4) == 0 { :closed } else { :open }
+      :change(:add(Case { number: a, run, is_exclusive: rng.below(3) == 0, status, title: "" }))
+    }
     10 => :change(:amend(a, :run(run)))
-    11 => :change(:amend(a, :status(:closed)))
+    11 => :change(:amend(a, :status(Status.all[rng.below(2)])))
     12 => :change(:amend(a, :title("{rng.below(1000)}")))
     else => :change(:delete(a))
   }
@@ -278,7 +295,8 @@ fn locks_for(action: Action, view: [Case]) -> List<Lock> {
       if run_alone(edit after, action) != :changed(:done) { return locks }
       for case in view + after {
         if case.number != change.number() { continue }
-        locks.push(Lock { kind: :write_parcels, low: case.run.first, high: case.run.last })
+        kind: Kind = if case.is_exclusive { :exclusive_parcels } else { :write_parcels }
+        locks.push(Lock { kind, low: case.run.first, high: case.run.last })
       }
 
       locks
@@ -337,7 +355,11 @@ test "clerks in neighboring ranges never wait or abort each other" (seed: Int, c
 }
 
 test "the random runs do have waits, deadlocks and commits" {
-  events = random_run(1, 4, spacing: 0).events.map(it => it.1)
-  expect events.count(it => it is :waits(_)) >= 5 and events.count(it => it is :committed) >= 5
-  expect events.any(it => it is :deadlock(_))
+  var events = List<Event>()
+  for seed in 1..=10 {
+    events.append(random_run(seed, 4, spacing: 0).events.map(it => it.1))
+  }
+
+  expect events.count(it => it is :waits(_)) >= 50 and events.count(it => it is :committed) >= 50
+  expect events.count(it => it is :deadlock(_)) >= 10
 }

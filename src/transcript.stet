@@ -17,6 +17,7 @@ pub fn lines(step: Step, event: Event) -> List<Text> {
 pub fn case_line(case: Case) -> Text {
   var line = "case {case.number} parcel {case.run.first}"
   if not case.run.is_single() { line.add("..{case.run.last}") }
+  if case.is_exclusive { line.add(" exclusive") }
   line.add(" {case.status.name}")
   if not case.title.is_empty() { line.add(" {printf.replace_control_chars(case.title)}") }
   line
