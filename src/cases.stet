@@ -44,6 +44,27 @@ data CaseV1 { number: Id, parcel: Id, status: Status, title: Text }
 
 pub CaseV1 is Bytes
 
+// What a case asks of its parcels.
+pub type Standing = closed | open_plain | open_exclusive
+
+pub fn Case.standing(self) -> Standing {
+  if @status is :closed { :closed } else if @is_exclusive { :open_exclusive } else { :open_plain }
+}
+
+pub table may_share_parcel(a: Standing, b: Standing) -> Bool {
+  :open_exclusive | :open_plain or :open_exclusive => false
+  :open_plain     | :open_exclusive                => false
+  _               | _                              => true
+}
+
+pub spec fn Case.clashes_with(self, other: Case) -> Bool {
+  @number != other.number
+    and @status is :open
+    and other.status is :open
+    and @run.overlaps(other.run)
+    and (@is_exclusive or other.is_exclusive)
+}
+
 pub type Index = number | parcel
 
 // What a search orders its cases by, before their numbers.
@@ -149,19 +170,37 @@ pub fn Cases.search(self, range: Range) -> List<Case> {
 
       entries.map((_, case) => copy case)
     }
-    :parcel => @on_parcels(ParcelRun { first: range.low, last: range.high })
+    :parcel => @on_parcels(ParcelRun { first: range.low, last: range.high }, Standing.all)
   }
 }
 
-fn Cases.on_parcels(self, run: ParcelRun) -> List<Case> {
-  claim every case in result { case.run.overlaps(run) and @get(case.number) == case }
+// Returns the cases that this one would clash with, in the order of a search by parcel.
+pub fn Cases.in_way_of(self, wanted: Case) -> List<Case> {
+  claim every case in result { wanted.clashes_with(case) and @get(case.number) == case }
   claim every number: Int {
-    if @get(number) is some(case) and case.run.overlaps(run) {
+    if @get(number) is some(case) and wanted.clashes_with(case) {
       any it in result { it == case }
     }
   }
 
-  numbers = @by_parcel.find(run)
+  rivals = Standing.all.filter(it => not may_share_parcel(wanted.standing(), it))
+  var found = @on_parcels(wanted.run, rivals)
+  found.retain(case => case.number != wanted.number)
+  found
+}
+
+fn Cases.on_parcels(self, run: ParcelRun, standings: [Standing]) -> List<Case> {
+  claim every case in result {
+    case.run.overlaps(run) and standings.has(case.standing()) and @get(case.number) == case
+  }
+
+  claim every number: Int {
+    if @get(number) is some(case) and case.run.overlaps(run) and standings.has(case.standing()) {
+      any it in result { it == case }
+    }
+  }
+
+  numbers = @by_parcel.find(run, standings)
   var found = numbers.map(it => copy @get(it) else panic("the index only lists stored cases"))
   found.sort_by(case => (case.run.first, case.number))
   found.dedup()

@@ -1,6 +1,6 @@
 // A transaction's uncommitted writes. They stay here, out of the committed table and off the disk,
 // so there's never anything to undo.
-import ./cases { Case, Cases, Id, Range, Write }
+import ./cases { Case, Cases, Id, Index, Range, Write }
 
 pub type Draft {
   pub readonly touched: Set<Id>,  // Those that aren't in `cases` were deleted.
@@ -40,12 +40,31 @@ pub fn Draft.search(self, committed: Cases, range: Range) -> List<Case> {
     }
   }
 
-  var found = committed.search(range)
+  found = committed.search(range)
   if @touched.is_empty() { return found }
+  @overlay(found, @cases.search(range), range.index)
+}
 
+// Like `Cases.in_way_of`, as this transaction sees it.
+pub fn Draft.in_way_of(self, committed: Cases, wanted: Case) -> List<Case> {
+  claim every case in result {
+    wanted.clashes_with(case) and @get(committed, case.number) == case
+  }
+
+  claim every number: Id {
+    if @get(committed, number) is some(case) and wanted.clashes_with(case) {
+      any it in result { it == case }
+    }
+  }
+
+  @overlay(committed.in_way_of(wanted), @cases.in_way_of(wanted), :parcel)
+}
+
+// Drops the committed cases that this transaction has written over, and sorts its own in.
+fn Draft.overlay(self, take found: List<Case>, take own: List<Case>, index: Index) -> List<Case> {
   found.retain(case => not @touched.has(case.number))
-  found.append(@cases.search(range))
-  found.sort_by(case => (case.key(range.index), case.number))
+  found.append(own)
+  found.sort_by(case => (case.key(index), case.number))
   found
 }
 

@@ -10,7 +10,7 @@ pub type Field = run(ParcelRun) | status(Status) | title(Text)
 pub type Change = add(Case) | amend(Id, Field) | delete(Id)
 
 // What became of a change. The transaction stays open whichever it is.
-pub type Outcome = done | already_exists | no_such_case
+pub type Outcome = done | already_exists | no_such_case | in_the_way(List<Case>)
 
 // Why an operation didn't run. `woken` lists the waiters who can now repeat their operations.
 pub type Blocked =
@@ -242,7 +242,10 @@ pub fn Engine.change(edit self, id: TransactionId, change: Change) -> Outcome {
 
   // It does just what was asked, to the case as this transaction saw it.
   spec seen = (old self).view(id, change.number())
-  claim if succeeds { result == change.outcome_over(seen) }
+  claim if succeeds {
+    change.outcome_over(seen) == (if result is :in_the_way(_) { :done } else { result })
+  }
+
   claim if succeeds { @locks.grants.holds(id, :write_numbers, change.number()) }
   claim if succeeds and result is :done {
     @has_written(id, change.number()) and change.turns(seen, @view(id, change.number()))
@@ -293,7 +296,14 @@ pub fn Engine.change(edit self, id: TransactionId, change: Change) -> Outcome {
 
   // A search by parcel would notice the case leave one run, or arrive at another.
   if before is some(case) { @acquire(id, Lock.on_run(case)) }
-  if write is :put(case) { @acquire(id, Lock.on_run(case)) }
+  if write is :put(case) {
+    // This lock already keeps others from writing any case that could clash. Taking a search's lock
+    // as well would let two clerks who only add a case deadlock.
+    @acquire(id, Lock.on_run(case))
+    in_the_way = @drafts[id].in_way_of(@committed, case)
+    if not in_the_way.is_empty() { return :in_the_way(in_the_way) }
+  }
+
   @record(id, write)
   :done
 }
@@ -452,6 +462,7 @@ pub fn Change.number(self) -> Id {
   }
 }
 
+// What becomes of a change if no case is in its way.
 spec fn Change.outcome_over(self, before: Case?) -> Outcome {
   match self {
     :add(_) => if before is none { :done } else { :already_exists }

@@ -54,6 +54,43 @@ test "of two clerks who saw no case, only one files" with scenarios {
   })
 }
 
+test "runs and exclusiveness outlast reopening, compaction and recovery" with scenarios {
+  filings = """
+    ann begin
+    ann add 5 parcel 100..120 open Mall
+    ann add 2 parcel 105..105 open exclusive Bakery
+    ann add 9 parcel 0..9223372036854775807 exclusive closed Survey
+    ann add 3 parcel 100..110 closed Mill
+    ann commit
+    """
+
+  expected = """
+    case 2 parcel 105 open exclusive Bakery
+    case 3 parcel 100..110 closed Mill
+    case 5 parcel 100..120 open Mall
+    case 9 parcel 0..9223372036854775807 exclusive closed Survey
+
+    """
+
+  (compacts, loses_seal) = (each(false, true), each(false, true))
+  with_tool(() => {
+    _ = run_command("run db", input: filings)
+    if compacts { expect run_command("compact db") == CommandResult {} }
+    if loses_seal { remove_file("db/cases.seal") }
+    expect listed() == expected
+
+    result = run_command("run db", input: "bob begin\nbob change 9 status open\nbob commit")
+    expect result.stdout == """
+      bob begin -> ok
+      bob change 9 status open -> refused: open cases are in the way
+        case 5 parcel 100..120 open Mall
+        case 2 parcel 105 open exclusive Bakery
+      bob commit -> committed
+
+      """
+  })
+}
+
 test "a commit that only runs when the script has ended is saved" with scenarios {
   with_tool(() => {
     result = run_command("run db", input: "bob begin\nbob read 1\n{add_bakery}")

@@ -4,10 +4,12 @@
 // the run starts, and the other ends where it ends, so 100..120 is 100..115 and 105..120. Windows
 // of one length share a shelf, in order, and there those that touch a range are all side by side.
 import sorted
-import ./cases { Case, Id, ParcelRun }
+import ./cases { Case, Id, ParcelRun, Standing }
 
-// Each window on a shelf covers the parcels from its start to `start + reach`.
-pub data Shelf { reach: Id }
+// Each window on a shelf covers the parcels from its start to `start + reach`. Each standing has
+// its own shelves, so that looking for a clash doesn't go through the cases that may share a
+// parcel.
+pub data Shelf { standing: Standing, reach: Id }
 
 pub type ParcelIndex {
   shelves: Map<Shelf, sorted.SortedMap<(Int, Int), ()>>,  // The keys are (start, case number).
@@ -21,7 +23,9 @@ fn reach_for(run: ParcelRun) -> Id {
   (1 << ((run.last - run.first) / 2).bit_width()) - 1
 }
 
-fn shelf_for(case: Case) -> Shelf { Shelf { reach: reach_for(case.run) } }
+fn shelf_for(case: Case) -> Shelf {
+  Shelf { standing: case.standing(), reach: reach_for(case.run) }
+}
 
 pub spec fn is_window_of(case: Case, shelf: Shelf, start: Int) -> Bool {
   shelf == shelf_for(case) and (start == case.run.first or start == case.run.last - shelf.reach)
@@ -67,16 +71,20 @@ pub fn ParcelIndex.remove(edit self, case: Case) {
   }
 }
 
-// Returns the numbers of the cases that share a parcel with the run. One may be listed twice.
-pub fn ParcelIndex.find(self, run: ParcelRun) -> List<Int> {
+// Returns the numbers of the cases with these standings that share a parcel with the run. One may
+// be listed twice.
+pub fn ParcelIndex.find(self, run: ParcelRun, standings: [Standing]) -> List<Int> {
   claim every number: Int {
     result.has(number) == any shelf: Shelf, start: Int {
-      @has(shelf, start, number) and run.first - shelf.reach <= start <= run.last
+      @has(shelf, start, number)
+        and standings.has(shelf.standing)
+        and run.first - shelf.reach <= start <= run.last
     }
   }
 
   var numbers = List<Int>()
   for shelf, windows in @shelves {
+    if not standings.has(shelf.standing) { continue }
     later = windows.iter().at_least((run.first - shelf.reach, Int.min_value()))
     numbers.append(later.at_most((run.last, Int.max_value())).map((key, _) => key.1))
   }

@@ -2,6 +2,8 @@ fn case_on(first: Id, last: Id) -> Case {
   Case { number: 7, run: ParcelRun { first, last }, status: :open, title: "" }
 }
 
+fn ParcelIndex.on(self, run: ParcelRun) -> List<Int> { @find(run, Standing.all) }
+
 test "a run of any width is found on its own parcels, and not on those beside it" {
   span = (1 << each(0..63)) + each(-1, 0, 1)
   first = each(0, 100, Int.max_value() - span)
@@ -10,23 +12,23 @@ test "a run of any width is found on its own parcels, and not on those beside it
   index.add(case_on(first, last))
 
   for parcel in [first, first + span / 2, last - span / 2, last] {
-    expect index.find(ParcelRun.single(parcel)).has(7)
+    expect index.on(ParcelRun.single(parcel)).has(7)
   }
 
   if first > 0 {
-    expect index.find(ParcelRun { first: 0, last: first - 1 }).is_empty()
+    expect index.on(ParcelRun { first: 0, last: first - 1 }).is_empty()
   }
 
   if last < Int.max_value() {
-    expect index.find(ParcelRun { first: last + 1, last: Int.max_value() }).is_empty()
+    expect index.on(ParcelRun { first: last + 1, last: Int.max_value() }).is_empty()
   }
 
   index.remove(case_on(first, last))
-  expect index.find(ParcelRun { first, last }).is_empty()
+  expect index.on(ParcelRun { first, last }).is_empty()
 }
 
 test "the widest run is found on either side of its middle" {
   var index = ParcelIndex.new()
   index.add(case_on(0, Int.max_value()))
-  expect index.find(ParcelRun.single(each(0, (1 << 62) - 1, 1 << 62, Int.max_value()))) == [7]
+  expect index.on(ParcelRun.single(each(0, (1 << 62) - 1, 1 << 62, Int.max_value()))) == [7]
 }

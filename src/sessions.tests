@@ -167,9 +167,114 @@ test "plain writers share parcels, but an exclusive case waits for them, even a 
     """)
 }
 
+test "a search finds each run that it touches, and the widest case can't reopen over others" {
+  expect_transcript("""
+    ann begin -> ok
+    ann add 5 parcel 100..120 open Mall -> ok
+    ann add 2 parcel 105..105 open exclusive Bakery -> ok
+    ann add 9 parcel 0..9223372036854775807 exclusive closed Survey -> ok
+    ann commit -> committed
+    bob begin -> ok
+    bob add 3 parcel 100..110 closed Mill -> ok
+    bob search parcels 105..130 -> found 4
+      case 9 parcel 0..9223372036854775807 exclusive closed Survey
+      case 3 parcel 100..110 closed Mill
+      case 5 parcel 100..120 open Mall
+      case 2 parcel 105 open exclusive Bakery
+    bob search parcels 120 -> found 2
+      case 9 parcel 0..9223372036854775807 exclusive closed Survey
+      case 5 parcel 100..120 open Mall
+    bob search parcels 121..9223372036854775807 -> found 1
+      case 9 parcel 0..9223372036854775807 exclusive closed Survey
+    bob change 9 status open -> refused: open cases are in the way
+      case 5 parcel 100..120 open Mall
+      case 2 parcel 105 open exclusive Bakery
+    bob commit -> committed
+    """)
+}
+
+test "adds, moves and reopenings are refused once they have their locks, and keep them" {
+  expect_transcript("""
+    ann begin -> ok
+    bob begin -> ok
+    cyd begin -> ok
+    dee begin -> ok
+    ann add 1 parcel 100..120 exclusive open Mall -> ok
+    bob add 2 parcel 120..130 exclusive open Foundry -> waits for ann
+    cyd add 3 parcel 131..140 exclusive open Boathouse -> ok
+    ann commit -> committed
+    bob add 2 parcel 120..130 exclusive open Foundry -> refused: open cases are in the way
+      case 1 parcel 100..120 exclusive open Mall
+    dee add 4 parcel 125 open Kiosk -> waits for bob
+    bob add 2 parcel 126..135 exclusive open Foundry -> waits for cyd
+    cyd abort -> aborted
+    bob add 2 parcel 126..135 exclusive open Foundry -> ok
+    bob commit -> committed
+    dee add 4 parcel 125 open Kiosk -> ok
+    dee commit -> committed
+    ann begin -> ok
+    ann add 5 parcel 120..126 open Road -> refused: open cases are in the way
+      case 1 parcel 100..120 exclusive open Mall
+      case 2 parcel 126..135 exclusive open Foundry
+    ann add 4 parcel 110 open Stall -> refused: the case already exists
+    ann add 5 parcel 110 closed Road -> ok
+    ann change 5 status open -> refused: open cases are in the way
+      case 1 parcel 100..120 exclusive open Mall
+    ann change 4 parcel 125..126 -> refused: open cases are in the way
+      case 2 parcel 126..135 exclusive open Foundry
+    ann change 1 parcel 100..125 -> refused: open cases are in the way
+      case 4 parcel 125 open Kiosk
+    ann change 1 parcel 101..124 -> ok
+    ann change 1 title Old mall -> ok
+    ann change 1 status closed -> ok
+    ann add 6 parcel 100..110 exclusive open Library -> ok
+    ann change 1 status open -> refused: open cases are in the way
+      case 6 parcel 100..110 exclusive open Library
+    ann commit -> committed
+    bob begin -> ok
+    bob search cases 1..9 -> found 5
+      case 1 parcel 101..124 exclusive closed Old mall
+      case 2 parcel 126..135 exclusive open Foundry
+      case 4 parcel 125 open Kiosk
+      case 5 parcel 110 closed Road
+      case 6 parcel 100..110 exclusive open Library
+    bob commit -> committed
+    ann begin -> ok
+    ann change 6 status closed -> ok
+    bob begin -> ok
+    bob add 7 parcel 105..106 open Bakery -> waits for ann
+    ann abort -> aborted
+    bob add 7 parcel 105..106 open Bakery -> refused: open cases are in the way
+      case 6 parcel 100..110 exclusive open Library
+    cyd begin -> ok
+    cyd add 8 parcel 106 closed Stall -> ok
+    ann begin -> ok
+    ann delete 6 -> waits for bob, cyd
+    bob commit -> committed
+    cyd commit -> committed
+    ann delete 6 -> ok
+    ann commit -> committed
+    bob begin -> ok
+    bob add 7 parcel 105..106 open Bakery -> ok
+    bob commit -> committed
+    """)
+}
+
 fn touching(stored: [Case], low: Id, high: Id) -> List<Case> {
   found = stored.filter(it => max(low, it.run.first) <= min(high, it.run.last))
   found.sorted_by(it => (it.run.first, it.number))
+}
+
+// Stores a case in place of any with its number, unless it would be in a clash.
+fn put_alone(edit stored: List<Case>, case: Case) -> Event {
+  others = stored.filter(it => it.number != case.number)
+  clashes = touching(others, case.run.first, case.run.last).filter(it => {
+    it.status is :open and case.status is :open and (it.is_exclusive or case.is_exclusive)
+  })
+
+  if not clashes.is_empty() { return :changed(:in_the_way(clashes)) }
+  stored = others + [case]
+  :changed(:done)
 }
 
 // The model: one transaction at a time, on a plain list, with no locks.
@@ -183,8 +288,7 @@ fn run_alone(edit stored: List<Case>, action: Action) -> Event {
     :search(Range { index: :parcel, low, high }) => :found(touching(stored, low, high))
     :change(:add(case)) => {
       if stored.any(it => it.number == case.number) { return :changed(:already_exists) }
-      stored.push(case)
-      :changed(:done)
+      put_alone(edit stored, case)
     }
     :change(:delete(number)) => {
       at = stored.find_where(it => it.number == number) else return :changed(:no_such_case)
@@ -193,13 +297,14 @@ fn run_alone(edit stored: List<Case>, action: Action) -> Event {
     }
     :change(:amend(number, field)) => {
       at = stored.find_where(it => it.number == number) else return :changed(:no_such_case)
+      var case = copy stored[at]
       match field {
-        :run(run) => stored[at].run = run
-        :status(status) => stored[at].status = status
-        :title(title) => stored[at].title = title
+        :run(run) => case.run = run
+        :status(status) => case.status = status
+        :title(title) => case.title = title
       }
 
-      :changed(:done)
+      put_alone(edit stored, case)
     }
   }
 }
@@ -233,8 +338,7 @@ data Run { steps: List<Step>, events: List<(Step, Event)>, saved: Cases, in_memo
 
 // Plays 120 random steps. Clerk n works on the keys from `n * spacing` on.
 fn random_run(seed: Int, clerks: Int, spacing: Id) -> Run {
-  var rng = random.new(seed), sessions = Sessions.new(Cases.new()), saved = Cases.new()
-  var steps = List<Step>(), events = List<(Step, Event)>(), is_begun = List.filled(clerks, false)
+  var rng = random.new(seed), steps = List<Step>(), is_begun = List.filled(clerks, false)
   for line in 0..120 {
     n = rng.below(clerks)
     action: Action = if is_begun[n] { random_action(edit rng, n * spacing) } else { :begin }
@@ -242,6 +346,11 @@ fn random_run(seed: Int, clerks: Int, spacing: Id) -> Run {
     steps.push(Step { clerk: "clerk{n}", action, text: "{line}" })
   }
 
+  run_steps(steps)
+}
+
+fn run_steps(take steps: List<Step>) -> Run {
+  var sessions = Sessions.new(Cases.new()), saved = Cases.new(), events = List<(Step, Event)>()
   for step in steps {
     sessions.submit(
       step,
@@ -291,10 +400,11 @@ fn locks_for(action: Action, view: [Case]) -> List<Lock> {
     :search(Range { index: :number, low, high }) => [Lock { kind: :read_numbers, low, high }]
     :search(Range { index: :parcel, low, high }) => [Lock { kind: :read_parcels, low, high }]
     :change(change) => {
-      var after = copy view, locks: List<Lock> = [one_key(:write_numbers, change.number())]
+      // Other cases are left out, since a step takes its locks whether or not any is in its way.
+      before = view.filter(it => it.number == change.number())
+      var after = copy before, locks: List<Lock> = [one_key(:write_numbers, change.number())]
       if run_alone(edit after, action) != :changed(:done) { return locks }
-      for case in view + after {
-        if case.number != change.number() { continue }
+      for case in before + after {
         kind: Kind = if case.is_exclusive { :exclusive_parcels } else { :write_parcels }
         locks.push(Lock { kind, low: case.run.first, high: case.run.last })
       }
@@ -354,7 +464,30 @@ test "clerks in neighboring ranges never wait or abort each other" (seed: Int, c
   expect run.events.all(((_, event)) => event is not :waits(_) | :queued | :deadlock(_) | :skipped)
 }
 
-test "the random runs do have waits, deadlocks and commits" {
+test "clerks who each only add one case never deadlock, or share exclusive land" (seed: Int) {
+  var rng = random.new(seed), lines = List<Text>(), steps_taken = [0; 8]
+  for line in 0..150 {
+    (n, first) = (rng.below(8), rng.below(30))
+    words = ["open", "closed", "exclusive open", "exclusive closed"][rng.below(4)]
+    lines.push(match steps_taken[n] % 3 {
+      0 => "c{n} begin"
+      1 => "c{n} add {line / 3 + rng.below(4)} parcel {first}..{first + rng.below(9)} {words}"
+      else => if rng.below(3) == 0 { "c{n} abort" } else { "c{n} commit" }
+    })
+
+    steps_taken[n] += 1
+  }
+
+  run = run_steps(lines.filter_map(line => script.parse(line)))
+  expect run.events.all(((_, event)) => event is not :deadlock(_))
+  for parcel in 0..40 {
+    found = run.saved.search(Range { index: :parcel, low: parcel, high: parcel })
+    open = found.filter(it => it.status is :open)
+    expect open.size == 1 or not open.any(it => it.is_exclusive)
+  }
+}
+
+test "the random runs do have waits, deadlocks, clashes and commits" {
   var events = List<Event>()
   for seed in 1..=10 {
     events.append(random_run(seed, 4, spacing: 0).events.map(it => it.1))
@@ -362,4 +495,5 @@ test "the random runs do have waits, deadlocks and commits" {
 
   expect events.count(it => it is :waits(_)) >= 50 and events.count(it => it is :committed) >= 50
   expect events.count(it => it is :deadlock(_)) >= 10
+  expect events.count(it => it is :changed(:in_the_way(_))) >= 5
 }

@@ -4,10 +4,10 @@ import ./cases { Case }
 import ./script { Step }
 import ./sessions { Event }
 
-// One line for the step, and then one for each case that it found.
+// One line for the step, and then one for each case that it found, or that was in its way.
 pub fn lines(step: Step, event: Event) -> List<Text> {
   var out: List<Text> = [printf.replace_control_chars("{step.text} -> {summary(event)}")]
-  if event is :found(found) {
+  if event is :found(found) | :changed(:in_the_way(found)) {
     for case in found { out.push("  {case_line(case)}") }
   }
 
@@ -28,6 +28,7 @@ fn summary(event: Event) -> Text {
     :began | :changed(:done) => "ok"
     :changed(:already_exists) => "refused: the case already exists"
     :changed(:no_such_case) => "refused: no such case"
+    :changed(:in_the_way(_)) => "refused: open cases are in the way"
     :found(found) => "found {found.size}"
     :committed => "committed"
     :aborted => "aborted"
