@@ -11,16 +11,16 @@ rng = random.Random(1)
 
 
 def transaction(n):
-    """Adds case n and moves case 0 to parcel n, beside a transaction that never commits."""
+    """Moves exclusive case 0 along and adds case n where it began, beside uncommitted work."""
     return (
         f"bob begin\nbob add {10**9 + n} parcel {10**9} open Uncommitted\n"
-        f"ann begin\nann add {n} parcel {n} open\n"
-        f"ann change 0 parcel {n}\nann change 0 title {PADDING}\nann commit\nbob abort\n"
+        f"ann begin\nann change 0 parcel {n + 1}..{n + 5}\n"
+        f"ann add {n} parcel {n} open\nann change 0 title {PADDING}\nann commit\nbob abort\n"
     )
 
 
 def state_after(n):
-    counter = [f"case 0 parcel {n} open {PADDING}"]
+    counter = [f"case 0 parcel {n + 1}..{n + 5} exclusive open {PADDING}"]
     return counter + [f"case {i} parcel {i} open" for i in range(1, n + 1)]
 
 
@@ -39,7 +39,7 @@ def run_and_kill(seconds, *arguments):
         return out.read()
 
 
-run("run", "db", script=f"ann begin\nann add 0 parcel 0 open {PADDING}\nann commit\n")
+run("run", "db", script=f"ann begin\nann add 0 parcel 1..5 exclusive open {PADDING}\nann commit\n")
 committed = 0
 for _ in range(40):
     with open("script", "w") as script:
