@@ -1,7 +1,7 @@
 // Zoning cases, and a table that finds them by case number or by parcel.
 import bytes { Bytes }
 import sorted
-import ./parcel_index { ParcelIndex, Shelf, is_window_of }
+import ./parcel_index { ParcelIndex, Shelf, is_window_of, windows_cover_run }
 
 // A case number or a parcel number.
 pub type Id = Int where it >= 0
@@ -20,6 +20,8 @@ pub spec fn ParcelRun.has(self, parcel: Int) -> Bool { @first <= parcel <= @last
 pub fn ParcelRun.overlaps(self, other: ParcelRun) -> Bool {
   claim result == any parcel: Int { @has(parcel) and other.has(parcel) }
 
+  spec later = max(@first, other.first)
+  prove if @first <= other.last and other.first <= @last { @has(later) and other.has(later) }
   @first <= other.last and other.first <= @last
 }
 
@@ -201,7 +203,15 @@ fn Cases.on_parcels(self, run: ParcelRun, standings: [Standing]) -> List<Case> {
   }
 
   numbers = @by_parcel.find(run, standings)
+  prove every number: Int {
+    numbers.has(number)
+      == (@get(number) is some(case) and case.run.overlaps(run) and standings.has(case.standing()))
+  } by {
+    if @get(number) is some(case) { windows_cover_run(case, run) }
+  }
+
   var found = numbers.map(it => copy @get(it) else panic("the index only lists stored cases"))
+  prove found.size == numbers.size and every at in 0..found.size { @get(numbers[at]) == found[at] }
   found.sort_by(case => (case.run.first, case.number))
   found.dedup()
   found

@@ -24,13 +24,7 @@ pub type Engine {
   next_id: TransactionId,
 }
   // Each uncommitted write has locked its case's number, its old run and its new one.
-  claim every id, draft in @drafts {
-    every number in draft.touched {
-      @locks.grants.holds(id, :write_numbers, number)
-        and has_locked_run(@locks.grants, id, @committed.get(number))
-        and has_locked_run(@locks.grants, id, draft.cases.get(number))
-    }
-  }
+  claim every id, draft in @drafts { has_locked_writes(@locks.grants, id, draft, @committed) }
 
   claim every id, _ in @drafts { id < @next_id }
 
@@ -136,6 +130,24 @@ spec fn has_locked_run(grants: Grants, id: TransactionId, stored: Case?) -> Bool
   if stored is some(case) { grants.holds_all(id, Lock.on_run(case)) }
 }
 
+spec fn has_locked_writes(
+  grants: Grants,
+  id: TransactionId,
+  draft: Draft,
+  committed: Cases,
+) -> Bool {
+  every number in draft.touched {
+    grants.holds(id, :write_numbers, number)
+      and has_locked_run(grants, id, committed.get(number))
+      and has_locked_run(grants, id, draft.cases.get(number))
+  }
+}
+
+// These are the cases once the transaction has committed.
+spec fn Engine.commits_to(self, id: TransactionId, after: Cases) -> Bool {
+  @is_open(id) and every number: Id { after.get(number) == @view(id, number) }
+}
+
 spec fn Engine.has_searched(self, id: TransactionId, range: Range) -> Bool {
   every key: Int {
     if range.low <= key <= range.high { @locks.grants.holds(id, Lock.to_read(range).kind, key) }
@@ -170,6 +182,46 @@ proof fn written_case_is_unsearched(
   if stored is some(case) and range.covers(case) {
     spec shared_key = max(case.key(range.index), range.low)
     prove engine.locks.grants.holds(reader, Lock.to_read(range).kind, shared_key)
+  }
+}
+
+proof fn commit_spares_search(
+  engine: Engine,
+  writer: TransactionId,
+  after: Cases,
+  reader: TransactionId,
+  range: Range,
+) {
+  require engine.commits_to(writer, after)
+  require writer != reader and engine.has_searched(reader, range)
+  claim are_same_in(range, engine.committed, after)
+
+  spec draft = engine.drafts[writer]
+  prove every number in draft.touched {
+    not is_in(range, engine.committed.get(number)) and not is_in(range, draft.cases.get(number))
+  } by {
+    written_case_is_unsearched(engine, writer, reader, range, engine.committed.get(number))
+    written_case_is_unsearched(engine, writer, reader, range, draft.cases.get(number))
+  }
+}
+
+// A commit leaves another transaction with the locks for its writes, as it wrote none of its cases.
+proof fn commit_spares_writes(
+  engine: Engine,
+  writer: TransactionId,
+  after: Cases,
+  kept: Grants,
+  other: TransactionId,
+) {
+  require engine.commits_to(writer, after) and engine.is_open(other) and other != writer
+  require every kind: Kind, key: Int {
+    if engine.locks.grants.holds(other, kind, key) { kept.holds(other, kind, key) }
+  }
+
+  claim has_locked_writes(kept, other, engine.drafts[other], after)
+
+  prove every number in engine.drafts[other].touched {
+    not engine.has_written(writer, number) and after.get(number) == engine.committed.get(number)
   }
 }
 
@@ -360,34 +412,24 @@ pub fn Engine.commit<E>(
   writes = @drafts[id].writes()
   if not writes.is_empty() { call_save(writes, save) }
   publish(edit @committed, writes)
-  spec mine = @drafts[id]
-  prove every number: Int {
-    if number >= 0 and mine.touched.has(number) {
-      @committed.get(number) == mine.cases.get(number)
-    } else {
-      @committed.get(number) == (old @committed).get(number)
-    }
-  }
-
-  prove every other, theirs in @drafts {
-    every number in theirs.touched { other == id or not mine.touched.has(number) }
-  }
-
+  prove (old self).commits_to(id, @committed)
   prove every other: TransactionId, range: Range {
     if other != id and (old self).has_searched(other, range) {
       are_same_in(range, old @committed, @committed)
     }
   } by {
-    prove every number in mine.touched {
-      not is_in(range, (old @committed).get(number)) and not is_in(range, mine.cases.get(number))
-    } by {
-      written_case_is_unsearched(old self, id, other, range, (old @committed).get(number))
-      written_case_is_unsearched(old self, id, other, range, mine.cases.get(number))
-    }
+    commit_spares_search(old self, id, @committed, other, range)
   }
 
   _ = @drafts.swap_remove(id)
-  @locks.release(id)
+  woken = @locks.release(id)
+  prove every other, theirs in @drafts {
+    has_locked_writes(@locks.grants, other, theirs, @committed)
+  } by {
+    commit_spares_writes(old self, id, @committed, @locks.grants, other)
+  }
+
+  woken
 }
 
 // Claims can name the calls of a function, but not those of a parameter.

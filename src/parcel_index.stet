@@ -11,9 +11,10 @@ import ./cases { Case, Id, ParcelRun, Standing }
 // parcel.
 pub data Shelf { standing: Standing, reach: Id }
 
-pub type ParcelIndex {
-  shelves: Map<Shelf, sorted.SortedMap<(Int, Int), ()>>,  // The keys are (start, case number).
-}
+// The keys are (start, case number).
+type Windows = sorted.SortedMap<(Int, Int), ()>
+
+pub type ParcelIndex { shelves: Map<Shelf, Windows> }
   claim every _, windows in @shelves { windows.is_valid() }
 
 fn reach_for(run: ParcelRun) -> Id {
@@ -31,7 +32,19 @@ pub spec fn is_window_of(case: Case, shelf: Shelf, start: Int) -> Bool {
   shelf == shelf_for(case) and (start == case.run.first or start == case.run.last - shelf.reach)
 }
 
+// A case shares a parcel with a run just when one of its windows does.
+pub proof fn windows_cover_run(case: Case, run: ParcelRun) {
+  claim case.run.overlaps(run) == any shelf: Shelf, start: Int {
+    is_window_of(case, shelf, start) and run.first - shelf.reach <= start <= run.last
+  }
+
+  spec own = shelf_for(case)
+  prove is_window_of(case, own, case.run.first)
+    and is_window_of(case, own, case.run.last - own.reach)
+}
+
 pub spec fn ParcelIndex.has(self, shelf: Shelf, start: Int, number: Int) -> Bool {
+  opaque
   @shelves.get(shelf) is some(windows) and windows.has((start, number))
 }
 
@@ -84,10 +97,37 @@ pub fn ParcelIndex.find(self, run: ParcelRun, standings: [Standing]) -> List<Int
 
   var numbers = List<Int>()
   for shelf, windows in @shelves {
+    invariant every number: Int {
+      numbers.has(number) == any done: Shelf, start: Int {
+        not _rest.has(done)
+          and @has(done, start, number)
+          and standings.has(done.standing)
+          and run.first - done.reach <= start <= run.last
+      }
+    }
+
     if not standings.has(shelf.standing) { continue }
-    later = windows.iter().at_least((run.first - shelf.reach, Int.min_value()))
-    numbers.append(later.at_most((run.last, Int.max_value())).map((key, _) => key.1))
+    numbers.append(starting_between(windows, run.first - shelf.reach, run.last))
   }
 
+  numbers
+}
+
+// Returns the case number of each window that starts from `low` to `high`.
+fn starting_between(windows: Windows, low: Int, high: Int) -> List<Int> {
+  proved require windows.is_valid()
+  claim every number in result {
+    any start: Int { low <= start <= high and windows.has((start, number)) }
+  }
+
+  claim every start: Int, number: Int {
+    if low <= start <= high and windows.has((start, number)) { result.has(number) }
+  }
+
+  between = windows.iter().at_least((low, Int.min_value())).at_most((high, Int.max_value()))
+  prove every entry in between.entries() { low <= entry.key.0 <= high and windows.has(entry.key) }
+  numbers = between.map((key, _) => key.1)
+  prove numbers.size == between.entries().size
+    and every at in 0..numbers.size { between.entries()[at].key.1 == numbers[at] }
   numbers
 }
