@@ -55,6 +55,16 @@ pub type Engine {
     }
   }
 
+  // Nor does a case get in the way of one whose run it has locked, or get out of the way.
+  claim every pub method {
+    every id: TransactionId, wanted: Case {
+      if has_locked_run((old @locks).grants, id, wanted) and @is_open(id) {
+        has_locked_run(@locks.grants, id, wanted)
+          and are_same_in_way_of(wanted, old @committed, @committed)
+      }
+    }
+  }
+
   // Only a commit changes what's committed.
   claim every pub method except [commit] { identical(@committed, old @committed) }
 
@@ -164,6 +174,28 @@ spec fn are_same_in(range: Range, before: Cases, after: Cases) -> Bool {
   }
 }
 
+spec fn is_in_way(wanted: Case, stored: Case?) -> Bool {
+  stored is some(case) and wanted.clashes_with(case)
+}
+
+spec fn are_same_in_way_of(wanted: Case, before: Cases, after: Cases) -> Bool {
+  every number: Id {
+    if is_in_way(wanted, before.get(number)) or is_in_way(wanted, after.get(number)) {
+      before.get(number) == after.get(number)
+    }
+  }
+}
+
+// These are just the cases that the transaction sees in the way of this one.
+spec fn Engine.sees_in_way(self, id: TransactionId, wanted: Case, found: [Case]) -> Bool {
+  (every case in found { wanted.clashes_with(case) and @view(id, case.number) == case })
+    and every number: Id {
+      if is_in_way(wanted, @view(id, number)) {
+        any it in found { @view(id, number) == it }
+      }
+    }
+}
+
 proof fn written_case_is_unsearched(
   engine: Engine,
   writer: TransactionId,
@@ -202,6 +234,52 @@ proof fn commit_spares_search(
   } by {
     written_case_is_unsearched(engine, writer, reader, range, engine.committed.get(number))
     written_case_is_unsearched(engine, writer, reader, range, draft.cases.get(number))
+  }
+}
+
+// Two transactions can't both have the locks for cases that clash.
+proof fn locked_cases_dont_clash(
+  grants: Grants,
+  asker: TransactionId,
+  wanted: Case,
+  writer: TransactionId,
+  stored: Case?,
+) {
+  require asker != writer
+  require has_locked_run(grants, asker, wanted) and has_locked_run(grants, writer, stored)
+  claim not is_in_way(wanted, stored)
+
+  if stored is some(case) and wanted.clashes_with(case) {
+    spec parcel = max(wanted.run.first, case.run.first)
+    prove grants.holds(asker, Lock.on_run(wanted).kind, parcel)
+    prove grants.holds(writer, Lock.on_run(case).kind, parcel)
+  }
+}
+
+proof fn commit_spares_run(
+  engine: Engine,
+  writer: TransactionId,
+  after: Cases,
+  asker: TransactionId,
+  wanted: Case,
+) {
+  require engine.commits_to(writer, after)
+  require writer != asker and has_locked_run(engine.locks.grants, asker, wanted)
+  claim are_same_in_way_of(wanted, engine.committed, after)
+
+  spec draft = engine.drafts[writer]
+  prove every number in draft.touched {
+    not is_in_way(wanted, engine.committed.get(number))
+      and not is_in_way(wanted, draft.cases.get(number))
+  } by {
+    locked_cases_dont_clash(
+      engine.locks.grants,
+      asker,
+      wanted,
+      writer,
+      engine.committed.get(number),
+    )
+    locked_cases_dont_clash(engine.locks.grants, asker, wanted, writer, draft.cases.get(number))
   }
 }
 
@@ -296,6 +374,18 @@ pub fn Engine.change(edit self, id: TransactionId, change: Change) -> Outcome {
   spec seen = (old self).view(id, change.number())
   claim if succeeds {
     change.outcome_over(seen) == (if result is :in_the_way(_) { :done } else { result })
+  }
+
+  // It's refused if it would leave its case in a clash, and lists just the cases in its way.
+  claim if succeeds and change.write_over(seen) is some(:put(wanted)) {
+    has_locked_run(@locks.grants, id, wanted)
+      and if result is :in_the_way(found) {
+        not found.is_empty() and (old self).sees_in_way(id, wanted, found)
+      } else {
+        (old self).sees_in_way(id, wanted, [])
+      }
+  } else if succeeds {
+    result is not :in_the_way(_)
   }
 
   claim if succeeds { @locks.grants.holds(id, :write_numbers, change.number()) }
@@ -421,6 +511,14 @@ pub fn Engine.commit<E>(
     commit_spares_search(old self, id, @committed, other, range)
   }
 
+  prove every other: TransactionId, wanted: Case {
+    if other != id and has_locked_run(@locks.grants, other, wanted) {
+      are_same_in_way_of(wanted, old @committed, @committed)
+    }
+  } by {
+    commit_spares_run(old self, id, @committed, other, wanted)
+  }
+
   _ = @drafts.swap_remove(id)
   woken = @locks.release(id)
   prove every other, theirs in @drafts {
@@ -527,10 +625,11 @@ spec fn Change.turns(self, before: Case?, after: Case?) -> Bool {
   }
 }
 
-// The lock is on just the case's number, its old run or its new one.
+// The lock is on just the case's number, its old run or its new one. A change that's refused
+// because the case exists, or doesn't, needs only the number.
 spec fn Change.needs(self, before: Case?, lock: Lock) -> Bool {
   lock == Lock.on_number(@number())
-    or (before is some(was) and lock == Lock.on_run(was))
+    or (@outcome_over(before) is :done and before is some(was) and lock == Lock.on_run(was))
     or (@write_over(before) is some(:put(now)) and lock == Lock.on_run(now))
 }
 
