@@ -114,6 +114,18 @@ pub type Cases { by_number: sorted.SortedMap<Int, Case>, by_parcel: ParcelIndex 
       == (@by_number.get(number) is some(case) and is_window_of(case, shelf, start))
   }
 
+// No open exclusive case shares a parcel with another open case.
+pub spec fn Cases.keeps_land_exclusive(self) -> Bool {
+  opaque
+  every a: Id, b: Id, parcel: Int {
+    if @get(a) is some(owner) and owner.is_exclusive and owner.is_open_on(parcel) {
+      if @get(b) is some(other) and other.is_open_on(parcel) { a == b }
+    }
+  }
+}
+
+spec fn Case.is_open_on(self, parcel: Int) -> Bool { @status is :open and @run.has(parcel) }
+
 pub fn Cases.new() -> Cases {
   claim every number: Int { result.get(number) is none }
 

@@ -26,6 +26,9 @@ pub type Engine {
   // Each uncommitted write has locked its case's number, its old run and its new one.
   claim every id, draft in @drafts { has_locked_writes(@locks.grants, id, draft, @committed) }
 
+  // No uncommitted case clashes with one that its transaction sees.
+  claim every _, draft in @drafts { is_clear(draft, @committed) }
+
   claim every id, _ in @drafts { id < @next_id }
 
   // A transaction that has ended has no lock and no request, so nobody can be waiting for it.
@@ -63,6 +66,11 @@ pub type Engine {
           and are_same_in_way_of(wanted, old @committed, @committed)
       }
     }
+  }
+
+  // An open exclusive case never comes to share a parcel with another open case.
+  claim every pub method {
+    if (old @committed).keeps_land_exclusive() { @committed.keeps_land_exclusive() }
   }
 
   // Only a commit changes what's committed.
@@ -186,6 +194,16 @@ spec fn are_same_in_way_of(wanted: Case, before: Cases, after: Cases) -> Bool {
   }
 }
 
+spec fn is_clear(draft: Draft, committed: Cases) -> Bool {
+  opaque
+  every own: Id, other: Id {
+    if draft.cases.get(own) is some(case) {
+      not is_in_way(case, draft.cases.get(other))
+        and (draft.touched.has(other) or not is_in_way(case, committed.get(other)))
+    }
+  }
+}
+
 // These are just the cases that the transaction sees in the way of this one.
 spec fn Engine.sees_in_way(self, id: TransactionId, wanted: Case, found: [Case]) -> Bool {
   (every case in found { wanted.clashes_with(case) and @view(id, case.number) == case })
@@ -300,6 +318,36 @@ proof fn commit_spares_writes(
 
   prove every number in engine.drafts[other].touched {
     not engine.has_written(writer, number) and after.get(number) == engine.committed.get(number)
+  }
+}
+
+proof fn commit_leaves_clear(
+  engine: Engine,
+  writer: TransactionId,
+  after: Cases,
+  other: TransactionId,
+) {
+  require engine.commits_to(writer, after) and engine.is_open(other) and other != writer
+  claim is_clear(engine.drafts[other], after)
+
+  spec draft = engine.drafts[other]
+  prove is_clear(draft, engine.committed)
+  prove every own: Id {
+    if draft.cases.get(own) is some(case) { are_same_in_way_of(case, engine.committed, after) }
+  } by {
+    if draft.cases.get(own) is some(case) { commit_spares_run(engine, writer, after, other, case) }
+  }
+}
+
+proof fn commit_keeps_land_exclusive(engine: Engine, writer: TransactionId, after: Cases) {
+  require engine.commits_to(writer, after)
+  claim if engine.committed.keeps_land_exclusive() { after.keeps_land_exclusive() }
+
+  prove is_clear(engine.drafts[writer], engine.committed)
+  prove every a: Id, b: Id {
+    if engine.has_written(writer, a) and after.get(a) is some(case) {
+      not is_in_way(case, after.get(b))
+    }
   }
 }
 
@@ -455,6 +503,7 @@ fn Engine.record(edit self, id: TransactionId, take write: Write) {
   proved require @is_open(id) and @locks.grants.holds(id, :write_numbers, write.number())
   proved require has_locked_run(@locks.grants, id, @view(id, write.number()))
   proved require has_locked_run(@locks.grants, id, write.leaves())
+  proved require if write is :put(case) { @sees_in_way(id, case, []) }
   claim identical(@committed, old @committed) and identical(@locks, old @locks)
   claim @is_open(id) and leaves_others_alone(old self, self, id)
   claim every number: Id {
@@ -519,11 +568,14 @@ pub fn Engine.commit<E>(
     commit_spares_run(old self, id, @committed, other, wanted)
   }
 
+  proof commit_keeps_land_exclusive(old self, id, @committed)
+
   _ = @drafts.swap_remove(id)
   woken = @locks.release(id)
   prove every other, theirs in @drafts {
-    has_locked_writes(@locks.grants, other, theirs, @committed)
+    has_locked_writes(@locks.grants, other, theirs, @committed) and is_clear(theirs, @committed)
   } by {
+    commit_leaves_clear(old self, id, @committed, other)
     commit_spares_writes(old self, id, @committed, @locks.grants, other)
   }
 
