@@ -9,6 +9,7 @@ import unix { FakeStderr, Stderr }
 import ./log_format
 
 const two_clerks: [u8] = embed "../examples/two-clerks.txt"
+const exclusive_filings: [u8] = embed "../examples/exclusive.txt"
 const add_bakery = "ann begin\nann add 1 parcel 105 open Bakery\nann commit\n"
 const bakery = "case 1 parcel 105 open Bakery\n"
 
@@ -51,6 +52,26 @@ test "of two clerks who saw no case, only one files" with scenarios {
 
     expect run_command("run db script") == CommandResult { stdout }
     expect listed() == "{bakery}case 3 parcel 900 open Boathouse\n"
+  })
+}
+
+test "of two clerks who file on the same land, the second waits and is refused" with scenarios {
+  with_tool(() => {
+    write_file("script", exclusive_filings)
+    stdout = """
+      ann begin -> ok
+      bob begin -> ok
+      ann add 1 parcel 100..120 exclusive open Mall -> ok
+      bob add 2 parcel 110..130 exclusive open Foundry -> waits for ann
+      ann commit -> committed
+      bob add 2 parcel 110..130 exclusive open Foundry -> refused: open cases are in the way
+        case 1 parcel 100..120 exclusive open Mall
+      bob add 2 parcel 121..130 exclusive open Foundry -> ok
+      bob commit -> committed
+
+      """
+
+    expect run_command("run db script") == CommandResult { stdout }
   })
 }
 
