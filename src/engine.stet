@@ -593,6 +593,11 @@ fn publish(edit committed: Cases, take writes: List<Write>) { committed.apply_al
 pub fn Engine.end(edit self, id: TransactionId) -> List<TransactionId> {
   claim not @is_open(id) and leaves_others_alone(old self, self, id)
   claim wakes(old self, self, id, result)
+  claim every owner: TransactionId, kind: Kind, key: Int {
+    if owner != id and (old @locks).grants.holds(owner, kind, key) {
+      @locks.grants.holds(owner, kind, key)
+    }
+  }
 
   _ = @drafts.swap_remove(id)
   @locks.release(id)

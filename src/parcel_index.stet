@@ -29,6 +29,7 @@ fn shelf_for(case: Case) -> Shelf {
 }
 
 pub spec fn is_window_of(case: Case, shelf: Shelf, start: Int) -> Bool {
+  opaque
   shelf == shelf_for(case) and (start == case.run.first or start == case.run.last - shelf.reach)
 }
 
