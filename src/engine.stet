@@ -267,6 +267,7 @@ proof fn locked_cases_dont_clash(
   require has_locked_run(grants, asker, wanted) and has_locked_run(grants, writer, stored)
   claim not is_in_way(wanted, stored)
 
+  // They'd both hold the first parcel that the cases share, and one would hold it exclusively.
   if stored is some(case) and wanted.clashes_with(case) {
     spec parcel = max(wanted.run.first, case.run.first)
     prove grants.holds(asker, Lock.on_run(wanted).kind, parcel)
@@ -331,7 +332,6 @@ proof fn commit_leaves_clear(
   claim is_clear(engine.drafts[other], after)
 
   spec draft = engine.drafts[other]
-  prove is_clear(draft, engine.committed)
   prove every own: Id {
     if draft.cases.get(own) is some(case) { are_same_in_way_of(case, engine.committed, after) }
   } by {
@@ -344,11 +344,6 @@ proof fn commit_keeps_land_exclusive(engine: Engine, writer: TransactionId, afte
   claim if engine.committed.keeps_land_exclusive() { after.keeps_land_exclusive() }
 
   prove is_clear(engine.drafts[writer], engine.committed)
-  prove every a: Id, b: Id {
-    if engine.has_written(writer, a) and after.get(a) is some(case) {
-      not is_in_way(case, after.get(b))
-    }
-  }
 }
 
 pub fn Engine.new(take committed: Cases) -> Engine {
