@@ -1,7 +1,10 @@
 # Notes
 
 ## Open questions about the spec
-None.
+- Should a `revert` that would put its case in a clash be refused? The ticket says that a revert
+  answers `ok`. But I can close, move or delete a case, and then put another on its land, and if
+  either is exclusive, bringing the first back would break rule 10. Undoing the other as well would
+  break rule 12. So for now it answers `refused: open cases are in the way`, and lists them.
 
 ## Rules that must always hold
 1. What I saw and what I saved are what they'd have been if the committed transactions had run one
@@ -20,6 +23,8 @@ None.
 10. An open exclusive case never shares a parcel with another open case, however the clerks' steps
     interleave, and after any crash.
 11. Transactions that each only add one case and then end never deadlock with each other.
+12. A revert never alters any other case, or anyone else's work.
+13. Nothing that I've reverted is ever saved, or seen by another clerk.
 
 ## Other rules
 - A case is a number, a run of parcels, a status (open or closed) and a title, and is plain or
@@ -36,6 +41,11 @@ None.
   behind an earlier request counts as a wait.
 - A change locks the case number, the old run and the new run in turn, so it may be reported as
   waiting more than once. For an exclusive case, even a closed one, it shares them with nobody.
+- A `revert` drops all of my transaction's changes to one case, or if it's refused, none. A change
+  counts even if it left the case as it was, but not if it was refused or has been reverted.
+- A `revert` takes no lock and gives none up, so those who waited for the case go on waiting.
+- If two cases have swapped land and each is in the way of the other's revert, one has to be closed,
+  moved or deleted first. It can still be reverted afterward.
 - An `abort` from a waiting clerk queues like any other step.
 - At the end of a script, the oldest transaction that isn't waiting is aborted first. Steps that
   were queued then run, commits included. After a bad line, nothing more runs.
