@@ -26,6 +26,12 @@ pub fn Draft.apply(edit self, take write: Write) {
   @cases.apply(write)
 }
 
+// Drops every write to one case.
+pub fn Draft.revert(edit self, number: Id) {
+  @cases.apply(:remove(number))
+  @touched.swap_remove(number)
+}
+
 // Returns a case as this transaction sees it.
 pub fn Draft.get(self, committed: Cases, number: Id) -> Case? {
   if @touched.has(number) { copy @cases.get(number) } else { copy committed.get(number) }

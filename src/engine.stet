@@ -9,8 +9,8 @@ pub type Field = run(ParcelRun) | status(Status) | title(Text)
 
 pub type Change = add(Case) | amend(Id, Field) | delete(Id)
 
-// What became of a change. The transaction stays open whichever it is.
-pub type Outcome = done | already_exists | no_such_case | in_the_way(List<Case>)
+// What became of a change or a revert. The transaction stays open whichever it is.
+pub type Outcome = done | already_exists | no_such_case | nothing_to_revert | in_the_way(List<Case>)
 
 // Why an operation didn't run. `woken` lists the waiters who can now repeat their operations.
 pub type Blocked =
@@ -511,6 +511,23 @@ fn Engine.record(edit self, id: TransactionId, take write: Write) {
   }
 
   @drafts[id].apply(write)
+}
+
+// Drops a transaction's writes to one case. It needs no lock, since those writes have already
+// locked the case's number and its committed run.
+pub fn Engine.revert(edit self, id: TransactionId, number: Id) -> Outcome {
+  require @is_running(id)
+
+  if not @drafts[id].touched.has(number) { return :nothing_to_revert }
+
+  // The transaction may have put other cases on this one's land since it changed it.
+  if @committed.get(number) is some(case) {
+    in_the_way = @drafts[id].in_way_of(@committed, case)
+    if not in_the_way.is_empty() { return :in_the_way(in_the_way) }
+  }
+
+  @drafts[id].revert(number)
+  :done
 }
 
 // Passes the transaction's writes to `save`, and only then lets others see them. Returns the

@@ -83,3 +83,39 @@ test "a commit that can't be saved changes nothing" {
   expect engine.commit(1, _ => fail DiskDown {}) fails DiskDown {}
   expect engine.committed.get(1) == open_case(1, 50)
 }
+
+test "a revert keeps its locks, and only the other writes are saved" {
+  var engine = two_clerks(), saved = List<Write>()
+  _ = engine.change(1, each(Change.delete(1), :amend(1, move_to(70, 70))))
+  _ = engine.change(1, :add(open_case(2, 60)))
+  expect engine.revert(2, 1) == :nothing_to_revert
+  expect engine.revert(1, 1) == :done
+  expect engine.revert(1, 1) == :nothing_to_revert
+  expect engine.search(2, each(numbers(1, 1), parcels(50, 50))) fails Blocked.waits([1])
+  expect engine.search(1, parcels(0, 99)) == [open_case(1, 50), open_case(2, 60)]
+  expect engine.commit(1, writes => saved.extend(writes)) == [2]
+  expect saved == [Write.put(open_case(2, 60))]
+}
+
+test "a transaction that has reverted all of its writes saves nothing" {
+  var engine = two_clerks()
+  _ = engine.change(1, :add(open_case(2, 60)))
+  _ = engine.change(1, :delete(2))
+  expect engine.revert(1, 2) == :done
+  expect engine.commit(1, _ => fail DiskDown {}).is_empty()
+}
+
+test "a case isn't reverted onto land that has since become exclusive" {
+  var engine = two_clerks()
+  successor = Case { ..open_case(2, 50), is_exclusive: true }
+  vacate = each(Change.delete(1), :amend(1, move_to(70, 70)), :amend(1, :status(:closed)))
+  _ = engine.change(1, vacate)
+  _ = engine.change(1, :add(successor))
+  seen = engine.search(1, numbers(0, 99))
+  expect engine.revert(1, 1) == :in_the_way([successor])
+  expect engine.search(1, numbers(0, 99)) == seen
+
+  expect engine.revert(1, 2) == :done
+  expect engine.revert(1, 1) == :done
+  expect engine.search(1, numbers(0, 99)) == [open_case(1, 50)]
+}

@@ -28,6 +28,7 @@ fn summary(event: Event) -> Text {
     :began | :changed(:done) => "ok"
     :changed(:already_exists) => "refused: the case already exists"
     :changed(:no_such_case) => "refused: no such case"
+    :changed(:nothing_to_revert) => "refused: nothing to revert"
     :changed(:in_the_way(_)) => "refused: open cases are in the way"
     :found(found) => "found {found.size}"
     :committed => "committed"
