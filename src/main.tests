@@ -112,6 +112,82 @@ test "runs and exclusiveness outlast reopening, compaction and recovery" with sc
   })
 }
 
+// Runs the steps in a transcript in which nobody waits, and expects just that transcript.
+fn expect_run(expected: Str) {
+  steps = expected.lines().filter(it => it.contains(" -> ")).map(it => it.cut_text(" -> ").0)
+  expect run_command("run db", input: steps.join("\n")) == CommandResult { stdout: "{expected}\n" }
+}
+
+test "a revert takes back just one case's changes, if it has any" with scenarios {
+  with_tool(() => {
+    expect_run("""
+      ann begin -> ok
+      ann add 17 parcel 100..120 open Mall -> ok
+      ann add 71 parcel 300 open Shed -> ok
+      ann add 8 parcel 500..510 exclusive closed Quarry -> ok
+      ann commit -> committed
+      ann begin -> ok
+      ann add 20 parcel 110 open Kiosk -> ok
+      ann delete 17 -> ok
+      ann read 17 -> found 0
+      ann revert 17 -> ok
+      ann delete 71 -> ok
+      ann search parcels 100..300 -> found 2
+        case 17 parcel 100..120 open Mall
+        case 20 parcel 110 open Kiosk
+      ann commit -> committed
+      """)
+
+    expect_run("""
+      bob begin -> ok
+      bob change 17 parcel 700..720 -> ok
+      bob change 17 title Arcade -> ok
+      bob change 17 status closed -> ok
+      bob delete 8 -> ok
+      bob add 8 parcel 705 open Pond -> ok
+      bob add 30 parcel 710 open Barn -> ok
+      bob revert 17 -> ok
+      bob revert 8 -> ok
+      bob revert 30 -> ok
+      bob search parcels 700..720 -> found 0
+      bob search parcels 120..500 -> found 2
+        case 17 parcel 100..120 open Mall
+        case 8 parcel 500..510 exclusive closed Quarry
+      bob change 30 title Stable -> refused: no such case
+      bob change 17 title Old mall -> ok
+      bob commit -> committed
+      """)
+
+    expect listed() == """
+      case 8 parcel 500..510 exclusive closed Quarry
+      case 17 parcel 100..120 open Old mall
+      case 20 parcel 110 open Kiosk
+
+      """
+
+    expect_run("""
+      cyd begin -> ok
+      cyd revert 17 -> refused: nothing to revert
+      cyd revert 99 -> refused: nothing to revert
+      cyd add 17 parcel 1 open Twin -> refused: the case already exists
+      cyd revert 17 -> refused: nothing to revert
+      cyd change 20 status open -> ok
+      cyd revert 20 -> ok
+      cyd revert 20 -> refused: nothing to revert
+      cyd add 99 parcel 2 open Hut -> ok
+      cyd delete 99 -> ok
+      cyd revert 99 -> ok
+      cyd add 99 parcel 3 open Lodge -> ok
+      cyd commit -> committed
+      cyd begin -> ok
+      cyd revert 99 -> refused: nothing to revert
+      cyd read 99 -> found 1
+        case 99 parcel 3 open Lodge
+      cyd commit -> committed
+      """)
+  })
+}
+
 test "a commit that only runs when the script has ended is saved" with scenarios {
   with_tool(() => {
     result = run_command("run db", input: "bob begin\nbob read 1\n{add_bakery}")
@@ -126,6 +202,7 @@ test "a bad line stops the script, and only earlier commits are kept" with scena
   (line, message) = each(
     ("bob search cases 2..1", "the range ends before it starts"),
     ("cyd commit", "this clerk hasn't begun a transaction"),
+    ("cyd revert 1", "this clerk hasn't begun a transaction"),
   )
 
   with_tool(() => {
@@ -143,6 +220,24 @@ test "a backward run is a bad line" with scenarios {
     expect run_command("run db", input: input)
       == CommandResult { ..failure(1, "line 3: the range ends before it starts"), stdout }
     expect listed() == ""
+  })
+}
+
+test "a revert takes one case number, and an unknown step's message names it" with scenarios {
+  (line, message) = each(
+    ("ann revert 1..3", "expected a whole number from 0 to 9223372036854775807"),
+    (
+      "ann undo 1",
+      "expected a name, and then begin, read, search, add, change, delete, revert, commit or abort",
+    ),
+  )
+
+  stdout = "ann begin -> ok\nann add 1 parcel 10 open Bakery -> ok\n"
+  with_tool(() => {
+    expect run_command(
+      "run db",
+      input: "ann begin\nann add 1 parcel 10 open Bakery\n{line}\nann commit",
+    ) == CommandResult { ..failure(1, "line 3: {message}"), stdout }
   })
 }
 

@@ -2,14 +2,14 @@
 import ./cases { Case, Id, Index, ParcelRun, Range, Status }
 import ./engine { Change, Field }
 
-pub type Action = begin | search(Range) | change(Change) | commit | abort
+pub type Action = begin | search(Range) | change(Change) | revert(Id) | commit | abort
 
 // `text` is the line as it was written, to show beside its result.
 pub data Step { clerk: Text, action: Action, text: Text }
 
 pub table SyntaxError | message: Str {
   not_utf8            | "the line isn't UTF-8"
-  unknown_action      | "expected a name, and then begin, read, search, add, change, delete, commit or abort"
+  unknown_action      | "expected a name, and then begin, read, search, add, change, delete, revert, commit or abort"
   bad_number          | "expected a whole number from 0 to 9223372036854775807"
   bad_index           | "expected `search cases LOW..HIGH` or `search parcels LOW..HIGH`"
   backward_range      | "the range ends before it starts"
@@ -56,6 +56,7 @@ fn Words.action(edit self) -> Action {
     "search" => :search(@range())
     "add" => :change(:add(@case()))
     "delete" => :change(:delete(parse_id(@next())))
+    "revert" => :revert(parse_id(@next()))
     "read" => {
       number = parse_id(@next())
       :search(Range { index: :number, low: number, high: number })

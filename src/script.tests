@@ -23,6 +23,7 @@ test action_of {
   "ann change 7 status closed"              => :change(:amend(7, :status(:closed)))
   "ann change 7 title Old mill"             => :change(:amend(7, :title("Old mill")))
   "ann delete 9223372036854775807"          => :change(:delete(Int.max_value()))
+  "ann revert 7"                            => :revert(7)
 }
 
 expect parse(" zoë \t begin ") == Step { clerk: "zoë", action: :begin, text: "zoë \t begin" }
@@ -39,6 +40,8 @@ test error_in {
   "ann read"                           => :bad_number
   "ann read -1"                        => :bad_number
   "ann read 9223372036854775808"       => :bad_number
+  "ann revert"                         => :bad_number
+  "ann revert 1..3"                    => :bad_number
   "ann search parcels 5.."             => :bad_number
   "ann search titles 1..2"             => :bad_index
   "ann search cases 9..1"              => :backward_range
@@ -52,5 +55,6 @@ test error_in {
   "ann change 7 status exclusive open" => :bad_status
   "ann change 7 number 8"              => :bad_field
   "ann change 7 parcel 1 closed"       => :extra_words
+  "ann revert 1 2"                     => :extra_words
   "ann commit now"                     => :extra_words
 }

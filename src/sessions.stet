@@ -243,6 +243,7 @@ fn Sessions.attempt<E>(
       :search(range) => (:found(@engine.search(id, range)), [])
       // allow(slow-guard): likewise.
       :change(change) => (:changed(@engine.change(id, change)), [])
+      :revert(number) => (:changed(@engine.revert(id, number)), [])
       // allow(slow-guard): so does releasing the locks.
       :commit => (:committed, @engine.commit(id, save))
       :abort => (:aborted, @engine.end(id))

@@ -1,5 +1,6 @@
 import random
 import ./cases { Id, ParcelRun, Range, Status }
+import ./engine { Change }
 import ./grants { Kind, Lock }
 import ./lock_model { LockModel, Verdict }
 import ./script { Action }
@@ -260,6 +261,51 @@ test "adds, moves and reopenings are refused once they have their locks, and kee
     """)
 }
 
+test "a revert waits for nobody, and frees nobody" {
+  expect_transcript("""
+    ann begin -> ok
+    ann add 1 parcel 10..20 open Orchard -> ok
+    ann commit -> committed
+    ann begin -> ok
+    ann change 1 parcel 50..60 -> ok
+    bob begin -> ok
+    bob revert 1 -> refused: nothing to revert
+    bob revert 2 -> refused: nothing to revert
+    ann add 2 parcel 90 open Barn -> ok
+    ann revert 1 -> ok
+    bob search parcels 55..90 -> waits for ann
+    ann commit -> committed
+    bob search parcels 55..90 -> found 1
+      case 2 parcel 90 open Barn
+    bob change 1 title Grove -> ok
+    bob revert 1 -> ok
+    ann begin -> ok
+    ann read 1 -> waits for bob
+    bob commit -> committed
+    ann read 1 -> found 1
+      case 1 parcel 10..20 open Orchard
+    ann commit -> committed
+    """)
+}
+
+test "a revert is queued behind a wait, and skipped after a lost deadlock" {
+  expect_transcript("""
+    ann begin -> ok
+    bob begin -> ok
+    ann add 1 parcel 10 open Bakery -> ok
+    bob add 2 parcel 20 open Foundry -> ok
+    ann search parcels 20 -> waits for bob
+    ann revert 1 -> queued
+    bob search parcels 10 -> aborted: deadlock with ann
+    ann search parcels 20 -> found 0
+    ann revert 1 -> ok
+    bob revert 2 -> skipped: the transaction was aborted
+    bob commit -> skipped: the transaction was aborted
+    ann search cases 1..2 -> found 0
+    ann commit -> committed
+    """)
+}
+
 fn touching(stored: [Case], low: Id, high: Id) -> List<Case> {
   found = stored.filter(it => max(low, it.run.first) <= min(high, it.run.last))
   found.sorted_by(it => (it.run.first, it.number))
@@ -277,25 +323,18 @@ fn put_alone(edit stored: List<Case>, case: Case) -> Event {
   :changed(:done)
 }
 
-// The model: one transaction at a time, on a plain list, with no locks.
-fn run_alone(edit stored: List<Case>, action: Action) -> Event {
-  match action {
-    :begin => :began
-    :commit => :committed
-    :abort => :aborted
-    :search(Range { index: :number, low, high }) =>
-      :found(stored.filter(it => low <= it.number <= high).sorted_by(it => it.number))
-    :search(Range { index: :parcel, low, high }) => :found(touching(stored, low, high))
-    :change(:add(case)) => {
+fn change_alone(edit stored: List<Case>, change: Change) -> Event {
+  match change {
+    :add(case) => {
       if stored.any(it => it.number == case.number) { return :changed(:already_exists) }
       put_alone(edit stored, case)
     }
-    :change(:delete(number)) => {
+    :delete(number) => {
       at = stored.find_where(it => it.number == number) else return :changed(:no_such_case)
       _ = stored.remove(at)
       :changed(:done)
     }
-    :change(:amend(number, field)) => {
+    :amend(number, field) => {
       at = stored.find_where(it => it.number == number) else return :changed(:no_such_case)
       var case = copy stored[at]
       match field {
@@ -305,6 +344,40 @@ fn run_alone(edit stored: List<Case>, action: Action) -> Event {
       }
 
       put_alone(edit stored, case)
+    }
+  }
+}
+
+// The model: one transaction at a time, on a plain list, with no locks.
+data Alone { committed: List<Case>, view: List<Case>, changed: List<Id> }
+
+fn Alone.new(committed: List<Case>) -> Alone { Alone { committed, view: committed, changed: [] } }
+
+fn Alone.run(edit self, action: Action) -> Event {
+  match action {
+    :begin => :began
+    :commit => :committed
+    :abort => :aborted
+    :search(Range { index: :number, low, high }) =>
+      :found(@view.filter(it => low <= it.number <= high).sorted_by(it => it.number))
+    :search(Range { index: :parcel, low, high }) => :found(touching(@view, low, high))
+    :change(change) => {
+      event = change_alone(edit @view, change)
+      if event is :changed(:done) { @changed.push(change.number()) }
+      event
+    }
+    :revert(number) => {
+      if not @changed.has(number) { return :changed(:nothing_to_revert) }
+      event = match @committed.first_where(it => it.number == number) {
+        some(case) => put_alone(edit @view, case)
+        none => {
+          @view.retain(it => it.number != number)
+          Event.changed(:done)
+        }
+      }
+
+      if event is :changed(:done) { @changed.retain(it => it != number) }
+      event
     }
   }
 }
@@ -381,9 +454,9 @@ test "every result matches running the transactions alone, in commit order" (
     seen[step.clerk].push((step.action, event))
 
     // All that the transaction has seen so far still has to be true, even if it goes on to abort.
-    var view = copy stored
-    for (action, result) in seen[step.clerk] { expect run_alone(edit view, action) == result }
-    if event is :committed { stored = view }
+    var alone = Alone(stored)
+    for (action, result) in seen[step.clerk] { expect alone.run(action) == result }
+    if event is :committed { stored = alone.view }
   }
 
   everything = Range { index: :number, low: 0, high: 99 }
@@ -396,14 +469,14 @@ fn one_key(kind: Kind, key: Id) -> Lock { Lock { kind, low: key, high: key } }
 // The locks that NOTES.md gives an action, in turn, if its transaction sees these cases.
 fn locks_for(action: Action, view: [Case]) -> List<Lock> {
   match action {
-    :begin | :commit | :abort => []
+    :begin | :revert(_) | :commit | :abort => []
     :search(Range { index: :number, low, high }) => [Lock { kind: :read_numbers, low, high }]
     :search(Range { index: :parcel, low, high }) => [Lock { kind: :read_parcels, low, high }]
     :change(change) => {
       // Other cases are left out, since a step takes its locks whether or not any is in its way.
       before = view.filter(it => it.number == change.number())
       var after = copy before, locks: List<Lock> = [one_key(:write_numbers, change.number())]
-      if run_alone(edit after, action) != :changed(:done) { return locks }
+      if change_alone(edit after, change) != :changed(:done) { return locks }
       for case in before + after {
         kind: Kind = if case.is_exclusive { :exclusive_parcels } else { :write_parcels }
         locks.push(Lock { kind, low: case.run.first, high: case.run.last })
@@ -426,9 +499,9 @@ test "clerks wait and lose deadlocks just when a graph of waits says so" (
     expect (event is :skipped) == not done.has(step.clerk)
     if event is :skipped { continue }
 
-    var view = copy stored, verdict = Verdict.proceeds
-    for action in done[step.clerk] { _ = run_alone(edit view, action) }
-    for lock in locks_for(step.action, view) {
+    var alone = Alone(stored), verdict = Verdict.proceeds
+    for action in done[step.clerk] { _ = alone.run(action) }
+    for lock in locks_for(step.action, alone.view) {
       if verdict is :proceeds { verdict = model.request(step.clerk, lock) }
     }
 
@@ -441,7 +514,7 @@ test "clerks wait and lose deadlocks just when a graph of waits says so" (
       }
     }
 
-    if event is :committed { stored = view }
+    if event is :committed { stored = alone.view }
     if event is :committed | :aborted | :deadlock(_) {
       _ = model.release(step.clerk)
       _ = done.swap_remove(step.clerk)
