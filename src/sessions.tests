@@ -306,6 +306,43 @@ test "a revert is queued behind a wait, and skipped after a lost deadlock" {
     """)
 }
 
+test "a revert that would clash is refused, keeps the changes, and works once the land is free" {
+  expect_transcript("""
+    ann begin -> ok
+    ann add 1 parcel 10..20 exclusive open Mall -> ok
+    ann add 2 parcel 30 open Barn -> ok
+    ann commit -> committed
+    ann begin -> ok
+    ann delete 1 -> ok
+    ann change 2 parcel 20 -> ok
+    ann add 3 parcel 5..10 open Kiosk -> ok
+    ann add 4 parcel 15 exclusive closed Well -> ok
+    ann add 1 parcel 30 exclusive open Mill -> ok
+    bob begin -> ok
+    bob add 5 parcel 12 open Stall -> waits for ann
+    ann revert 1 -> refused: open cases are in the way
+      case 3 parcel 5..10 open Kiosk
+      case 2 parcel 20 open Barn
+    ann revert 2 -> refused: open cases are in the way
+      case 1 parcel 30 exclusive open Mill
+    ann change 1 status closed -> ok
+    ann revert 2 -> ok
+    ann revert 1 -> refused: open cases are in the way
+      case 3 parcel 5..10 open Kiosk
+    ann change 3 parcel 5..9 -> ok
+    ann revert 1 -> ok
+    ann commit -> committed
+    bob add 5 parcel 12 open Stall -> refused: open cases are in the way
+      case 1 parcel 10..20 exclusive open Mall
+    bob search cases 1..9 -> found 4
+      case 1 parcel 10..20 exclusive open Mall
+      case 2 parcel 30 open Barn
+      case 3 parcel 5..9 open Kiosk
+      case 4 parcel 15 exclusive closed Well
+    bob commit -> committed
+    """)
+}
+
 fn touching(stored: [Case], low: Id, high: Id) -> List<Case> {
   found = stored.filter(it => max(low, it.run.first) <= min(high, it.run.last))
   found.sorted_by(it => (it.run.first, it.number))
@@ -422,6 +459,51 @@ fn random_run(seed: Int, clerks: Int, spacing: Id) -> Run {
   run_steps(steps)
 }
 
+// Commits five exclusive cases side by side, so that there's land to vacate and fill.
+fn first_filings(clerk: Str, base: Id) -> List<Step> {
+  adds = List.filled_by(5, at => {
+    run = ParcelRun.single(base + at)
+    case = Case { number: base + at, run, is_exclusive: true, status: :open, title: "First" }
+    Action.change(:add(case))
+  })
+
+  ([Action.begin] + adds + [Action.commit]).map(action => Step { clerk, action, text: "0" })
+}
+
+// Like `random_run`, but in longer transactions, in which clerks revert cases that they've named.
+fn reverting_run(seed: Int, clerks: Int, spacing: Id) -> Run {
+  var rng = random.new(seed), steps = List<Step>(), named = Map<Int, List<Id>>(), n = 0
+  for clerk in 0..clerks { steps.append(first_filings("clerk{clerk}", clerk * spacing)) }
+  for line in 0..120 {
+    if rng.below(8) == 0 { n = rng.below(clerks) }
+    var action = random_action(edit rng, n * spacing)
+    for _ in 0..2 {
+      if action is not :change(_) { action = random_action(edit rng, n * spacing) }
+    }
+
+    if not named.has(n) {
+      action = :begin
+    } else if rng.below(5) == 0 {
+      action = :revert(rng.choice(named[n]) else n * spacing + rng.below(8))
+    }
+
+    if action is :begin { named[n] = [] }
+    if action is :change(change) { named[n].push(change.number()) }
+    if action is :commit | :abort { _ = named.swap_remove(n) }
+    steps.push(Step { clerk: "clerk{n}", action, text: "{line}" })
+  }
+
+  run_steps(steps)
+}
+
+fn each_kind_of_run(seed: Int, clerks: Int, spacing: Id) -> Run {
+  if each(false, true) {
+    reverting_run(seed, clerks, spacing)
+  } else {
+    random_run(seed, clerks, spacing)
+  }
+}
+
 fn run_steps(take steps: List<Step>) -> Run {
   var sessions = Sessions.new(Cases.new()), saved = Cases.new(), events = List<(Step, Event)>()
   for step in steps {
@@ -446,7 +528,7 @@ test "every result matches running the transactions alone, in commit order" (
   seed: Int,
   clerks: Clerks,
 ) {
-  run = random_run(seed, clerks, spacing: 0)
+  run = each_kind_of_run(seed, clerks, spacing: 0)
   var stored = List<Case>(), seen = Map<Text, List<(Action, Event)>>()
   for (step, event) in run.events {
     if event is :waits(_) | :queued | :skipped | :deadlock(_) { continue }
@@ -492,7 +574,7 @@ test "clerks wait and lose deadlocks just when a graph of waits says so" (
   clerks: Clerks,
 ) {
   var model = LockModel.new(), stored = List<Case>(), done = Map<Text, List<Action>>()
-  for (step, event) in random_run(seed, clerks, spacing: 0).events {
+  for (step, event) in each_kind_of_run(seed, clerks, spacing: 0).events {
     expect (event is :queued) == model.is_waiting(step.clerk)
     if event is :queued { continue }
     if step.action is :begin { done[step.clerk] = [] }
@@ -523,7 +605,7 @@ test "clerks wait and lose deadlocks just when a graph of waits says so" (
 }
 
 test "every step gets one final result, in its clerk's order" (seed: Int, clerks: Clerks) {
-  run = random_run(seed, clerks, spacing: 0)
+  run = each_kind_of_run(seed, clerks, spacing: 0)
   finished = run.events.filter(((_, event)) => event is not :waits(_) | :queued).map(it => it.0)
   for n in 0..clerks {
     given = run.steps.filter(step => step.clerk == "clerk{n}")
@@ -533,7 +615,7 @@ test "every step gets one final result, in its clerk's order" (seed: Int, clerks
 }
 
 test "clerks in neighboring ranges never wait or abort each other" (seed: Int, clerks: Clerks) {
-  run = random_run(seed, clerks, spacing: 8)
+  run = each_kind_of_run(seed, clerks, spacing: 8)
   expect run.events.all(((_, event)) => event is not :waits(_) | :queued | :deadlock(_) | :skipped)
 }
 
@@ -569,4 +651,18 @@ test "the random runs do have waits, deadlocks, clashes and commits" {
   expect events.count(it => it is :waits(_)) >= 50 and events.count(it => it is :committed) >= 50
   expect events.count(it => it is :deadlock(_)) >= 10
   expect events.count(it => it is :changed(:in_the_way(_))) >= 5
+}
+
+test "the reverting runs do have reverts with every answer" {
+  var answers = List<Event>()
+  for seed in 1..=100 {
+    for (step, event) in reverting_run(seed, 2, spacing: 0).events {
+      if step.action is :revert(_) { answers.push(event) }
+    }
+  }
+
+  expect answers.count(it => it is :changed(:done)) >= 500
+  expect answers.count(it => it is :changed(:nothing_to_revert)) >= 500
+  expect answers.count(it => it is :changed(:in_the_way(_))) >= 10
+  expect answers.count(it => it is :queued) >= 100 and answers.count(it => it is :skipped) >= 100
 }
