@@ -188,6 +188,16 @@ test "a revert takes back just one case's changes, if it has any" with scenarios
   })
 }
 
+test "reverted work never reaches the log" with scenarios {
+  steps = "a begin\na delete 1\na add 2 parcel 2 open\na revert 1\na revert 2\na commit"
+  with_tool(() => {
+    _ = run_command("run db", input: add_bakery)
+    log = read_log()
+    expect run_command("run db", input: steps).stdout.ends_with("a commit -> committed\n")
+    expect read_log() == log
+  })
+}
+
 test "a commit that only runs when the script has ended is saved" with scenarios {
   with_tool(() => {
     result = run_command("run db", input: "bob begin\nbob read 1\n{add_bakery}")
@@ -487,13 +497,17 @@ test "a growing log is compacted by itself, without uncommitted work" with scena
 // Their bytes differ from run to run, since each log has a random id.
 const files: List<Text> = ["db/cases.log", "db/cases.seal"]
 
-// Moves a case and adds one, while another clerk's work is never committed.
+// Moves a case and adds one. Two changes are reverted, and another clerk's is never committed.
 const move_and_add = """
   bob begin
   bob add 9 parcel 9 open Uncommitted
   ann begin
+  ann change 1 title Reverted
+  ann add 8 parcel 8 open Reverted
+  ann revert 1
   ann change 1 parcel 106..110
   ann add 2 parcel 100..105 exclusive open Mill
+  ann revert 8
   ann commit
   """
 

@@ -40,6 +40,7 @@ repeat("steps under it", "wide", {
     "add {new} parcel {free} open": "ok",
     "change 0 title Survey {new}": "ok",
 })
+repeat("reverts of the widest one", "wide", {"delete 0": "ok", "revert 0": "ok"})
 
 pile = ["100..120 open", "200..220 exclusive closed"] * (CASES // 2)
 file_all("two piles of cases", "piles", pile)
@@ -49,3 +50,7 @@ repeat("steps beside and over them", "piles", {
     "change {new} status closed": "ok",
     "change {new} parcel 200": "ok",
 })
+
+deletes, reverts = ([f"{word} {number}" for number in range(CASES)] for word in ["delete", "revert"])
+answers = run("both piles deleted and reverted", "piles", deletes + reverts + ["search parcels 100"])
+assert answers == ["ok"] * (2 * CASES) + [f"found {CASES // 2}"]
