@@ -28,6 +28,14 @@ pub fn Draft.apply(edit self, take write: Write) {
 
 // Drops every write to one case.
 pub fn Draft.revert(edit self, number: Id) {
+  claim not @touched.has(number) and @cases.get(number) is none
+  claim every other: Id {
+    if other != number {
+      @touched.has(other) == (old @touched).has(other)
+        and @cases.get(other) == (old @cases).get(other)
+    }
+  }
+
   @cases.apply(:remove(number))
   @touched.swap_remove(number)
 }

@@ -518,10 +518,42 @@ fn Engine.record(edit self, id: TransactionId, take write: Write) {
 pub fn Engine.revert(edit self, id: TransactionId, number: Id) -> Outcome {
   require @is_running(id)
 
+  // The case is again as it was committed, with no write left to save. A refusal changes nothing.
+  claim result is :done | :nothing_to_revert | :in_the_way(_)
+  claim (result is :nothing_to_revert) == not (old self).has_written(id, number)
+  claim if result is :done {
+    not @has_written(id, number) and @view(id, number) == @committed.get(number)
+  } else {
+    identical(@drafts, old @drafts)
+  }
+
+  // It's refused if it would leave its case in a clash, and lists just the cases in its way.
+  claim if (old self).has_written(id, number) and @committed.get(number) is some(wanted) {
+    has_locked_run(@locks.grants, id, wanted)
+      and if result is :in_the_way(found) {
+        not found.is_empty() and (old self).sees_in_way(id, wanted, found)
+      } else {
+        (old self).sees_in_way(id, wanted, [])
+      }
+  } else {
+    result is not :in_the_way(_)
+  }
+
+  // It alters no other case, nobody else's work and no lock.
+  claim every other: Id {
+    if other != number {
+      @has_written(id, other) == (old self).has_written(id, other)
+        and @view(id, other) == (old self).view(id, other)
+    }
+  }
+
+  claim @is_open(id) and leaves_others_alone(old self, self, id) and identical(@locks, old @locks)
+
   if not @drafts[id].touched.has(number) { return :nothing_to_revert }
 
   // The transaction may have put other cases on this one's land since it changed it.
   if @committed.get(number) is some(case) {
+    prove has_locked_run(@locks.grants, id, case)
     in_the_way = @drafts[id].in_way_of(@committed, case)
     if not in_the_way.is_empty() { return :in_the_way(in_the_way) }
   }

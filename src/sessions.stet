@@ -243,8 +243,9 @@ fn Sessions.attempt<E>(
       :search(range) => (:found(@engine.search(id, range)), [])
       // allow(slow-guard): likewise.
       :change(change) => (:changed(@engine.change(id, change)), [])
+      // allow(slow-guard): it's one pass through the queue, as for the other steps.
       :revert(number) => (:changed(@engine.revert(id, number)), [])
-      // allow(slow-guard): so does releasing the locks.
+      // allow(slow-guard): releasing the locks goes through that queue too.
       :commit => (:committed, @engine.commit(id, save))
       :abort => (:aborted, @engine.end(id))
     }
@@ -255,9 +256,25 @@ fn Sessions.attempt<E>(
     }
   }
 
+  // Whichever step it was, the others only stopped waiting if it woke them.
+  prove every other: TransactionId {
+    if other != id and @engine.is_waiting(other) != (old @engine).is_waiting(other) {
+      not @engine.is_waiting(other) and woken.has(other)
+    }
+  }
+
   if event is :committed | :aborted | :deadlock(_) {
     @sessions[step.clerk].id = none
     _ = @clerks.remove(id)
+  }
+
+  prove every clerk: Text {
+    if clerk != step.clerk {
+      @sessions.get(clerk)?.id == (old @sessions).get(clerk)?.id
+        and if @sessions.get(clerk)?.id is some(theirs) {
+          theirs != id and @clerks.get(theirs) == clerk
+        }
+    }
   }
 
   (event, woken)
