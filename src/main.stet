@@ -45,6 +45,24 @@ claim never uses files except [
   Journal.close,
 ]
 
+// A command never alters any database but the one that it opened. It opens one folder, and from then
+// on it only makes changes through that handle, since the folder's name may come to mean another.
+claim before io.Folder.open_to_edit(_) { io.Folder.open_to_edit never called }
+claim before io.make_folders(_, _) { io.Folder.open_to_edit never called }
+claim never uses files except [
+  files.read,
+  io.make_folders,
+  io.sync_parent,
+  io.Folder.open_to_edit,
+  io.Folder.lock,
+  io.Folder.open_appender,
+  io.Folder.remove,
+  io.Folder.save,
+  io.Folder.save_new,
+  io.Appender.add,
+  io.Appender.sync,
+]
+
 fn show(step: Step, event: Event) {
   // It doesn't return while an acknowledgment is in a buffer, or has been lost.
   claim if succeeds and event is :committed {

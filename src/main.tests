@@ -1,9 +1,11 @@
 // These tests run the real main on a simulated machine.
 import codec
+import file_details
 import server/scenarios {
-  CommandResult, becomes_true, check_all_or_nothing, check_concurrent, power_loss, read_file_bytes,
-  remove_file, run_command, start_command, write_file,
+  CommandResult, becomes_true, check_all_or_nothing, check_concurrent, main_host, power_loss,
+  read_file_bytes, remove_file, run_command, start_command, write_file,
 }
+import sim
 import system { FakeDisk, FakeEnv, FakeLog, FakeStdin }
 import unix { FakeStderr, Stderr }
 import ./log_format
@@ -635,6 +637,94 @@ test "two processes at once act as if one ran after the other, or one is refused
       first_input: move_and_add,
       second_input: "cyd begin\ncyd delete 1\ncyd commit",
     )
+  })
+}
+
+// Each file's name and contents.
+fn files_in(folder: Str) -> List<(Text, List<u8>)> {
+  main_host().run_function(() => {
+    io.list_names("./{folder}").map(name => (name, io.read("./{folder}/{name}"))) catch _ { [] }
+  })
+}
+
+fn on_disk(change: fn() fails io.Error) {
+  main_host().run_function(() => change() catch e { panic("the test's disk failed: {e}") })
+}
+
+fn is_locked(folder: Path) -> Bool {
+  _ = io.lock(folder, 0s) catch e { return e.reason is :busy }
+  false
+}
+
+type Condition = empty | sealed | torn
+
+// Gives a folder this case, unless it's to be empty, and what a killed save leaves behind.
+fn prepare(folder: Str, condition: Condition, number: Int) {
+  if condition is not :empty {
+    _ = run_command("run {folder}", input: "a begin\na add {number} parcel 0 open\na commit")
+  }
+
+  if condition is :torn {
+    write_file("{folder}/cases.log", (read_file_bytes("{folder}/cases.log") else []) + "torn".bytes)
+  }
+
+  write_file("{folder}/.cases.log.d87df7a3de5a79ea.saving~", "left over")
+}
+
+test "whenever a folder's name passes to another, a command keeps to just one" with scenarios {
+  (opener, condition) = each(
+    (Opener.run, Condition.empty),
+    (Opener.run, Condition.sealed),
+    (Opener.list, Condition.torn),
+    (Opener.compact, Condition.sealed),
+  )
+
+  (other_condition, is_link, operation) = (each(Condition.all), each(false, true), each(1..=120))
+  with_tool(() => {
+    prepare(if is_link { "first" } else { "db" }, condition, 7)
+    prepare("second", other_condition, 8)
+    if is_link { on_disk(() => file_details.make_symlink("first", "db")) }
+    (first, second) = (files_in("db"), files_in("second"))
+
+    (result, was_in_use) = sim.pause_at_file_operation(
+      operation,
+      1m,
+      () => run_command("{opener.name} db", input: add_bakery),
+      _ => {
+        is_in_use = main_host().run_function(() => is_locked("db/"))
+        on_disk(() => {
+          if is_link { io.remove("db") } else { io.rename("db", "first") }
+          io.rename("second", "db")
+        })
+
+        is_in_use
+      },
+    )
+
+    // This is past its last file operation, so none was left out.
+    if operation == 120 { expect was_in_use is none }
+    if was_in_use is none { return }
+
+    // It may use the second folder if it hadn't yet opened the first, but never both.
+    uses_first = files_in("db") == second
+    if not uses_first { expect was_in_use == false and files_in("first") == first }
+    if result.exit_code != 0 {
+      expect result.exit_code == 3 and result.stderr != "" and result.stdout == ""
+      expect uses_first and files_in("first") == first
+      return
+    }
+
+    (used, used_condition, number) = if uses_first {
+      ("first", condition, 7)
+    } else {
+      ("db", other_condition, 8)
+    }
+
+    added = if opener is :run { bakery } else { "" }
+    had = if used_condition is :empty { "" } else { "case {number} parcel 0 open\n" }
+    if opener is :list { expect result.stdout == had }
+    power_loss()
+    expect run_command("list {used}") == CommandResult { stdout: added + had }
   })
 }
 
