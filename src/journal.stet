@@ -7,7 +7,7 @@
 // a log with a snapshot, atomically, so a crash during recovery leaves the same job to do again.
 import bytes { Bytes }
 import crc
-import file_changes
+import file_trees
 import io
 import unix { Stderr }
 import ./cases { Cases, Write }
@@ -36,85 +36,107 @@ fn Seal.decode(saved: [u8]) -> Seal? {
 
 pub type OpenError = in_use | no_database | log_missing | damaged(Damage)
 
+// The folder is held open, since its name may come to mean another. The other two are paths in it.
+program_only type Files { folder: io.Folder, log: Text, seal: Text }
+
 // After any failure, drop the journal and open it again, since its files may be ahead of it.
 pub program_only unique type Journal {
-  folder: Path,
+  files: Files,
   lock: io.Lock,
   log: io.Appender,
   extent: Extent,
   seal: Seal?,
 }
 
-fn log_path(folder: Path) -> Path { "{folder}/cases.log" }
+// A Folder follows no link, but the log or the seal may be a link to another file in the folder.
+fn follow_link(folder: io.Folder, name: Str, folder_path: Path, link_path: Path) -> Text {
+  if folder.stat(name)?.kind is not :link { return name }
+  (top, target) = (io.real_path(folder_path), io.real_path(link_path))
 
-fn seal_path(folder: Path) -> Path { "{folder}/cases.seal" }
+  // Those were looked up by the folder's name, so they only count if it still has that name.
+  has_name =
+    io.stat(folder_path) is some(named) and folder.stat() is some(held) and named.is_same_file(held)
+  if not has_name { fail folder.error(name, :changed) }
+  target.strip_prefix("{top}/") else fail folder.error(name, :denied)
+}
 
-fn dropped_path(folder: Path, number: Int) -> Path { "{folder}/cases.dropped.{number}" }
-
-fn read_if_present(path: Path) -> List<u8>? {
-  some(io.read(path)) catch io.Error { reason: :missing, .. } { none }
+fn read_if_present(folder: io.Folder, name: Str) -> List<u8>? {
+  some(folder.read(name)) catch io.Error { reason: :missing, .. } { none }
 }
 
 // These bytes have been saved in a new file, and standard error has taken a warning.
 spec fn is_kept_and_reported(dropped: [u8]) -> Bool {
-  (any io.save_new(_, kept, _) returned _ { kept == dropped }) and Stderr.write returned :done
+  (any io.Folder.save_new(_, _, kept, _, _) returned _ { kept == dropped })
+    and Stderr.write returned :done
 }
 
 // Locks the folder against other processes, recovers if need be, and returns the committed cases.
-pub fn open(folder: Path, may_create: Bool) -> (Journal, Cases) {
+pub fn open(path: Path, may_create: Bool) -> (Journal, Cases) {
   // A new log is only started once its folder will survive a power cut. No test can show this call
   // to be missing, as long as io.make_folders syncs the folder too.
-  claim before io.save(_, _, _) {
-    log_format.replay returned _ or io.sync_parent(folder) returned _
+  claim before io.Folder.save(_, _, _, _, _) {
+    log_format.replay returned _ or io.sync_parent(path) returned _
   }
 
   // No file is replaced until each byte of the log has been replayed, or kept and reported.
-  claim before io.save(_, _, _) {
+  claim before io.Folder.save(_, _, _, _, _) {
     every log_format.replay(log) returned replayed {
       replayed.extent.end >= log.size or is_kept_and_reported(log[replayed.extent.end..])
     }
   }
 
   // Only the log is ever replaced, and there's no other way to change it or a kept file.
-  claim before io.save(path, _, _) { path == log_path(folder) }
+  claim before io.Folder.save(_, name, _, _, _) {
+    any follow_link(_, given, _, _) returned log { given == "cases.log" and name == log }
+  }
+
+  claim before io.Folder.remove(_, name, _) { name.starts_with(".cases.") }
   claim never uses files except [
     files.read,
     io.make_folders,
     io.sync_parent,
-    io.lock,
-    io.save,
-    io.save_new,
-    io.open_appender,
-    file_changes.remove_temps,
+    io.Folder.open_to_edit,
+    io.Folder.lock,
+    io.Folder.save,
+    io.Folder.save_new,
+    io.Folder.open_appender,
+    io.Folder.remove,
   ]
 
-  if may_create { io.make_folders(folder) }
-  lock = io.lock("{folder}/", 0s) catch e {
-    if e.reason is :busy { fail OpenError.in_use }
-    if e.reason is :missing { fail OpenError.no_database }
-    fail e
+  if may_create { io.make_folders(path) }
+  folder = io.Folder.open_to_edit(path) catch io.Error { reason: :missing, .. } {
+    fail OpenError.no_database
   }
+
+  lock = folder.lock(0s) catch io.Error { reason: :busy, .. } { fail OpenError.in_use }
+  log_name = follow_link(folder, "cases.log", path, "{path}/cases.log")
+  seal_name = follow_link(folder, "cases.seal", path, "{path}/cases.seal")
+  files = Files { folder, log: log_name, seal: seal_name }
 
   // A seal that's damaged, or on a bad sector, only shows that there was a log, which is recovered
   // as if it had no seal.
-  saved_seal = read_if_present(seal_path(folder)) catch io.Error { reason: :other, .. } { some([]) }
+  saved_seal = read_if_present(files.folder, files.seal) catch io.Error { reason: :other, .. } {
+    some([])
+  }
+
   seal = if saved_seal is some(saved) { Seal.decode(saved) } else { none }
 
-  (cases, extent) = if read_if_present(log_path(folder)) is some(saved) {
-    recover(folder, saved, seal)
+  (cases, extent) = if read_if_present(files.folder, files.log) is some(saved) {
+    recover(files, saved, seal)
   } else {
     if saved_seal is not none { fail OpenError.log_missing }
     if not may_create { fail OpenError.no_database }
 
     // An earlier run may have made the folder and died before it was synced.
-    io.sync_parent(folder)
-    (Cases.new(), start_log(folder, Cases.new()))
+    io.sync_parent(path)
+    (Cases.new(), start_log(files, Cases.new()))
   }
 
-  (Journal { folder, lock, log: io.open_appender(log_path(folder)), extent, seal }, cases)
+  log = files.folder.open_appender(files.log)
+  (Journal { files, lock, log, extent, seal }, cases)
 }
 
-fn recover(folder: Path, saved: [u8], seal: Seal?) -> (Cases, Extent) {
+fn recover(files: Files, saved: [u8], seal: Seal?) -> (Cases, Extent) {
   log_format.Replayed { cases, extent } = log_format.replay(saved) catch e {
     fail OpenError.damaged(e)
   }
@@ -122,23 +144,33 @@ fn recover(folder: Path, saved: [u8], seal: Seal?) -> (Cases, Extent) {
   if seal is some(last) and last.log_id == extent.id {
     if extent.end < last.end { fail OpenError.damaged(:at_byte(extent.end)) }
     if saved.size == last.end and not last.is_broken {
-      // A killed compaction leaves a file, which would stay until the log is next replaced.
-      _ = file_changes.remove_temps(folder)
+      remove_leftovers(files.folder)
       return (cases, extent)
     }
   }
 
-  if extent.end < saved.size { keep_and_report(folder, saved[extent.end..]) }
-  fresh = start_log(folder, cases)
+  if extent.end < saved.size { keep_and_report(files.folder, saved[extent.end..]) }
+  fresh = start_log(files, cases)
   (cases, fresh)
+}
+
+// A killed compaction leaves a file, which would stay until the log is next replaced. The lock
+// shows that none of the database's own saves is under way, but another program's may be.
+fn remove_leftovers(folder: io.Folder) {
+  for name in folder.list_names() {
+    is_leftover = name.starts_with(".cases.") and file_trees.is_unfinished(name)
+    if is_leftover and folder.stat(name)?.kind is :file {
+      folder.remove(name, durable: false) catch io.Error { reason: :denied, .. } {}
+    }
+  }
 }
 
 // A torn commit can't be told from damage to acknowledged ones, so neither is dropped in silence.
 // The warning can't wait until the log is replaced, since a kill just then would lose it for good.
-fn keep_and_report(folder: Path, dropped: [u8]) {
+fn keep_and_report(folder: io.Folder, dropped: [u8]) {
   var number = 1
-  while io.exists(dropped_path(folder, number)) { number += 1 }
-  io.save_new(dropped_path(folder, number), dropped)
+  while folder.exists("cases.dropped.{number}") { number += 1 }
+  folder.save_new("cases.dropped.{number}", dropped)
 
   warning = "caselock: warning: dropped {dropped.size} bytes from the end of cases.log and kept "
     + "them in cases.dropped.{number}; recent commits may be missing\n"
@@ -146,10 +178,10 @@ fn keep_and_report(folder: Path, dropped: [u8]) {
 }
 
 // Replaces the log with one that holds just these cases.
-fn start_log(folder: Path, cases: Cases) -> Extent {
+fn start_log(files: Files, cases: Cases) -> Extent {
   id = Random.bytes(8).le64(0) else panic("8 bytes make a u64")
   log = log_format.snapshot(id, cases)
-  io.save(log_path(folder), log)
+  files.folder.save(files.log, log)
   Extent { id, snapshot_end: log.size, end: log.size }
 }
 
@@ -176,15 +208,15 @@ pub fn Journal.append(edit self, writes: [Write]) {
 fn Journal.break_seal(edit self) {
   if @seal is some(seal) and not seal.is_broken {
     broken = Seal { ..seal, is_broken: true }
-    io.save(seal_path(@folder), broken.encode())
+    @files.folder.save(@files.seal, broken.encode())
     @seal = broken
   }
 }
 
 // Replaces the log with a snapshot. `committed` has to be the result of every commit so far.
 pub fn Journal.compact(edit self, committed: Cases) {
-  @extent = start_log(@folder, committed)
-  @log = io.open_appender(log_path(@folder))
+  @extent = start_log(@files, committed)
+  @log = @files.folder.open_appender(@files.log)
 }
 
 // Waiting for the commits to outgrow the snapshot keeps the cost of compaction in proportion to
@@ -197,5 +229,5 @@ pub fn Journal.compact_if_due(edit self, committed: Cases) {
 // Seals the log, which saves the next run from recovering it.
 pub fn Journal.close(take self) {
   seal = Seal { log_id: @extent.id, end: @extent.end }
-  if @seal != seal { io.save(seal_path(@folder), seal.encode()) }
+  if @seal != seal { @files.folder.save(@files.seal, seal.encode()) }
 }

@@ -1,3 +1,4 @@
+import file_details
 import system { FakeDisk }
 import unix { FakeStderr }
 import ./cases { Case, Id, ParcelRun, Range }
@@ -42,6 +43,37 @@ test "only one journal is open at a time" {
   journal.close()
 }
 
+test "the log or the seal may be a link to another file in the folder" {
+  commit_all([[put(1)]])
+  name = each("cases.log", "cases.seal")
+  targets: List<Path> = ["below/real", "../db/below/real", "/here/db/below/real"]
+  io.make_folders("db/below")
+  io.rename("db/{name}", "db/below/real")
+  file_details.make_symlink(each(targets), "db/{name}")
+
+  var (journal, cases) = open("db", may_create: false)
+  journal.compact(cases)
+  journal.append([put(2)])
+  journal.close()
+  expect stored_numbers() == [1, 2]
+  expect io.stat_no_follow("db/{name}")?.kind == :link
+}
+
+test "a link that leads out of the folder is refused" {
+  commit_all([[put(1)]])
+  io.rename("db/cases.log", "db.log")
+  file_details.make_symlink("../db.log", "db/cases.log")
+  expect open("db", may_create: true) fails io.Error { reason: :denied, .. }
+}
+
+test "only the database's own unfinished saves are cleared away" {
+  commit_all([[put(1)]])
+  others: List<Text> = [".cases.log.bak", ".notes.d87df7a3de5a79ea.saving~"]
+  for name in others + [".cases.log.d87df7a3de5a79ea.saving~"] { io.save("db/{name}", "") }
+  expect stored_numbers() == [1]
+  expect io.list_names("db") == others + ["cases.log", "cases.seal"]
+}
+
 test "a sealed log that has lost its end, or is gone, is refused and left alone" {
   commit_all([[put(1)]])
   _ = Fs.files["db/cases.log"].pop()
@@ -71,7 +103,7 @@ test "whatever is left of a database's files, a new one never takes its place" (
     expect stored_numbers().is_empty()
   } else {
     expect stored_numbers() fails OpenError.log_missing | OpenError.damaged(_)
-    expect read_if_present("db/cases.log") == log and read_if_present("db/cases.seal") == seal
+    expect Fs.files.get("db/cases.log") == log and Fs.files.get("db/cases.seal") == seal
   }
 }
 

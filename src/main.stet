@@ -45,10 +45,11 @@ claim never uses files except [
   Journal.close,
 ]
 
-// A command never alters any database but the one that it opened. It opens one folder, and from then
-// on it only makes changes through that handle, since the folder's name may come to mean another.
+// A command never alters any database but the one that it opened. It opens one folder, and then
+// only makes changes through that handle, since the folder's name may come to mean another.
 claim before io.Folder.open_to_edit(_) { io.Folder.open_to_edit never called }
 claim before io.make_folders(_, _) { io.Folder.open_to_edit never called }
+
 claim never uses files except [
   files.read,
   io.make_folders,

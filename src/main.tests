@@ -728,6 +728,37 @@ test "whenever a folder's name passes to another, a command keeps to just one" w
   })
 }
 
+test "a linked log isn't looked up in the folder that has taken the name" with scenarios {
+  operation = each(1..=30)
+  with_tool(() => {
+    for folder in ["db", "second"] {
+      _ = run_command("run {folder}", input: add_bakery)
+      remove_file("{folder}/cases.seal")
+    }
+
+    on_disk(() => {
+      io.rename("db/cases.log", "db/mine")
+      file_details.make_symlink("mine", "db/cases.log")
+      io.rename("second/cases.log", "second/theirs")
+      file_details.make_symlink("theirs", "second/cases.log")
+    })
+
+    (result, _) = sim.pause_at_file_operation(
+      operation,
+      1m,
+      () => run_command("run db", input: "a begin\na read 1"),
+      _ => on_disk(() => {
+        io.rename("db", "first")
+        io.rename("second", "db")
+      }),
+    )
+
+    expect result.stdout.contains(bakery)
+      or result == failure(3, "\"db/cases.log\": it has changed since it was read")
+    expect read_file_bytes("first/theirs") is none and read_file_bytes("db/mine") is none
+  })
+}
+
 // A buffered standard output, on a disk that has room for this many lines.
 shared type SmallOutput { room: Size, printed: List<Text> = [], written: List<Text> = [] }
 
