@@ -42,6 +42,14 @@ expect_exit 0 "$PROGRAM" list untold
 echo 'case 1 parcel 1 open' | diff - out
 expect_text reason 'caselock: stopped because output was lost'
 
+umask 022
+expect_exit 0 "$PROGRAM" run private script
+chmod 600 private/cases.log
+printf 'half of a secret' >> private/cases.log
+expect_exit 0 "$PROGRAM" list private
+ls -l private/cases.dropped.1 > out
+expect_text out -rw-------
+
 expect_exit 2 "$PROGRAM" run town/db missing
 expect_exit 3 "$PROGRAM" list missing
 
