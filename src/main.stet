@@ -64,6 +64,10 @@ claim never uses files except [
   io.Appender.sync,
 ]
 
+// Cases that are copied out of the log go to a file that only its owner can use. The one other way
+// to save them is to replace the log, which keeps its permissions.
+claim before io.Folder.save_new(_, _, _, mode, _) { mode is some(bits) and (bits & 0o077) == 0 }
+
 fn show(step: Step, event: Event) {
   // It doesn't return while an acknowledgment is in a buffer, or has been lost.
   claim if succeeds and event is :committed {

@@ -759,6 +759,51 @@ test "a linked log isn't looked up in the folder that has taken the name" with s
   })
 }
 
+// What the group and everyone else may do with each file in the database, hidden ones included.
+fn access_of_others() -> List<(Text, Int)> {
+  main_host().run_function(() => {
+    io.list_names("db").map(name => {
+      found = file_details.metadata("db/{name}", follow: false) else panic("it was just listed")
+      (name, found.mode & 0o077)
+    }) catch e {
+      panic("the test's disk failed: {e}")
+    }
+  })
+}
+
+test "at no moment does recovery let in anyone whom the log keeps out" with scenarios {
+  (opener, log_mode) = (each(Opener.all), each(0o600, 0o640, 0o604, 0o666))
+  (umask, operation) = (each(0, 0o022), each(1..=120))
+  with_tool(() => {
+    prepare("db", :torn, 7)
+    write_file("db/cases.dropped.1", "kept earlier")
+    on_disk(() => {
+      file_details.chmod("db/cases.log", log_mode)
+      file_details.chmod("db/cases.dropped.1", 0o644)
+    })
+
+    main_host().edit_disk(disk => { disk.default_umask = umask })
+    before = access_of_others()
+    (result, meanwhile) = sim.pause_at_file_operation(
+      operation,
+      1m,
+      () => run_command("{opener.name} db"),
+      _ => access_of_others(),
+    )
+
+    if operation == 120 { expect meanwhile is none }
+    expect result.exit_code == 0 and result.stderr == warning(4, 2)
+    after = access_of_others()
+    expect before.all(it => after.has(it) or it.0.starts_with("."))
+
+    // The seal holds no cases.
+    for (name, access) in (meanwhile else []) + after {
+      if before.has((name, access)) or name.contains("cases.seal") { continue }
+      expect access == 0 or (name.contains("cases.log") and access == log_mode & 0o077)
+    }
+  })
+}
+
 // A buffered standard output, on a disk that has room for this many lines.
 shared type SmallOutput { room: Size, printed: List<Text> = [], written: List<Text> = [] }
 
