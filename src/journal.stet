@@ -170,7 +170,7 @@ fn remove_leftovers(folder: io.Folder) {
 fn keep_and_report(folder: io.Folder, dropped: [u8]) {
   var number = 1
   while folder.exists("cases.dropped.{number}") { number += 1 }
-  folder.save_new("cases.dropped.{number}", dropped)
+  folder.save_new("cases.dropped.{number}", dropped, mode: 0o600)
 
   warning = "caselock: warning: dropped {dropped.size} bytes from the end of cases.log and kept "
     + "them in cases.dropped.{number}; recent commits may be missing\n"
