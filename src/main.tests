@@ -200,6 +200,49 @@ test "reverted work never reaches the log" with scenarios {
   })
 }
 
+test "a filer goes on when the last search of its parcel ends, in either order" with scenarios {
+  crowd = """
+    g0 begin -> ok
+    g0 search parcels 0 -> found 0
+    g1 begin -> ok
+    g1 search parcels 1 -> found 0
+    h0 begin -> ok
+    h0 search parcels 0..2 -> found 0
+    h1 begin -> ok
+    h1 search parcels 0..2 -> found 0
+    w0 begin -> ok
+    w0 add 0 parcel 0 open -> waits for g0, h0, h1
+    w1 begin -> ok
+    w1 add 1 parcel 1 open -> waits for g1, h0, h1
+    """
+
+  wide_first = """
+    h0 commit -> committed
+    h1 commit -> committed
+    g0 commit -> committed
+    w0 add 0 parcel 0 open -> ok
+    g1 commit -> committed
+    w1 add 1 parcel 1 open -> ok
+    """
+
+  narrow_first = """
+    g0 commit -> committed
+    g1 commit -> committed
+    h0 commit -> committed
+    h1 commit -> committed
+    w0 add 0 parcel 0 open -> ok
+    w1 add 1 parcel 1 open -> ok
+    """
+
+  commits = each(wide_first, narrow_first)
+  stdout = "{crowd}\n{commits}\nw0 commit -> committed\nw1 commit -> committed\n"
+  steps =
+    stdout.lines().filter(it => not it.ends_with("open -> ok")).map(it => it.cut_text(" -> ").0)
+  with_tool(() => {
+    expect run_command("run db", input: steps.join("\n")) == CommandResult { stdout }
+  })
+}
+
 test "a commit that only runs when the script has ended is saved" with scenarios {
   with_tool(() => {
     result = run_command("run db", input: "bob begin\nbob read 1\n{add_bakery}")

@@ -53,4 +53,11 @@ crowd = group("searcher", "begin") + group("writer", "begin") + turns
 steps = group("searcher", "abort") + group("writer", "abort")
 results.append(is_quick("searchers and writers take turns", crowd, steps))
 
+# Each filer waits for one narrow search, and for all of the wide ones.
+crowd = group("narrow", "begin", "search parcels {key}") + group("wide", "begin", SEARCH)
+crowd += group("filer", "begin", ADD)
+for first, second in [("narrow", "wide"), ("wide", "narrow")]:
+    steps = group(first, "commit") + group(second, "commit")
+    results.append(is_quick(f"{first} searchers commit before {second} ones", crowd, steps))
+
 assert all(results)
