@@ -1,6 +1,7 @@
 #!/usr/bin/env python3
 """Checks that a crowd of waiting clerks doesn't make the steps of those who can run slow."""
 import os
+import random
 import resource
 import subprocess
 import tempfile
@@ -59,5 +60,35 @@ crowd += group("filer", "begin", ADD)
 for first, second in [("narrow", "wide"), ("wide", "narrow")]:
     steps = group(first, "commit") + group(second, "commit")
     results.append(is_quick(f"{first} searchers commit before {second} ones", crowd, steps))
+
+
+def drawn_order(rng, groups):
+    """Takes the groups one after another, in turns or at random, and perhaps backward."""
+    groups = rng.sample(groups, len(groups))
+    clerks = [clerk for group in rng.choice([groups, zip(*groups)]) for clerk in group]
+    return rng.choice([clerks, clerks[::-1], rng.sample(clerks, len(clerks))])
+
+
+def drawn_crowd(rng):
+    """Holders overlap in any way, waiters need them in any mix, and a second line may follow."""
+    search, add = "search parcels {low}..{high}", "add {number} parcel {low}..{high} open"
+    held, wanted = rng.sample([search, add], 2)
+    widths = rng.sample([1, 10, CLERKS // 2, CLERKS], 2)
+    layers = [(held, width) for width in widths] + [(wanted, 1), (held, rng.choice([1, CLERKS]))]
+    groups = []
+    for layer, (step, width) in enumerate(layers[: rng.choice([3, 4])]):
+        groups.append([])
+        for key in range(CLERKS):
+            number, low, high = layer * CLERKS + key, max(key - width + 1, 0), key + width - 1
+            groups[-1].append((f"c{number}", step.format(number=number, low=low, high=high)))
+
+    holders, lines = groups[:2], groups[2:]
+    clerks = drawn_order(rng, holders) + [it for line in lines for it in drawn_order(rng, [line])]
+    crowd = [f"{name} {it}" for name, step in clerks for it in ["begin", step]]
+    return crowd, [f"{name} abort" for name, _ in drawn_order(rng, holders)]
+
+
+for seed in range(24):
+    results.append(is_quick(f"drawn crowd {seed}", *drawn_crowd(random.Random(seed))))
 
 assert all(results)
