@@ -123,6 +123,17 @@ pub fn Grants.blocks(self, owner: TransactionId, lock: Lock) -> Bool {
   Kind.all.any(kind => @keys.get((owner, kind)) is some(keys) and conflicts(kind, keys, lock))
 }
 
+// The number of entries, each of which is one transaction's locks of one kind.
+pub fn Grants.size(self) -> Size { @keys.size }
+
+// Returns true if there's an entry at this position, and it's another's and conflicts with the
+// lock.
+pub fn Grants.blocks_at(self, at: Int, asker: TransactionId, lock: Lock) -> Bool {
+  if not (0 <= at < @keys.size) { return false }
+  (owner, kind) = @keys.key_at(at)
+  owner != asker and conflicts(kind, @keys.value_at(at), lock)
+}
+
 // Returns the other transactions that hold a conflicting lock. One may be listed twice.
 pub fn Grants.blockers(self, asker: TransactionId, lock: Lock) -> List<TransactionId> {
   claim every owner: TransactionId {

@@ -11,7 +11,14 @@ pub type Answer =
   | waits(List<TransactionId>)  // For the lock's holders, or if it has none, for earlier waiters.
   | deadlock(TransactionId)     // This holder is waiting for the asker, perhaps through others.
 
-pub type Locks { pub readonly grants: Grants, pub readonly queue: List<Waiter> }
+// Where a lock or a request is kept. From 0 up it's in the grants, and from -1 down, in the queue.
+type Place = Int
+
+pub type Locks {
+  pub readonly grants: Grants,
+  pub readonly queue: List<Waiter>,
+  last_obstacles: Map<TransactionId, Place>,  // Only hints, so no rule depends on them.
+}
   // Nobody waits for a transaction that's behind them.
   claim is_in_order(@grants, @queue)
   // Nobody is left waiting for a lock that they could have.
@@ -124,7 +131,9 @@ proof fn held_lock_is_uncontested(held: Grants, owner: TransactionId, lock: Lock
   }
 }
 
-pub fn Locks.new() -> Locks { Locks { grants: Grants.new(), queue: [] } }
+pub fn Locks.new() -> Locks {
+  Locks { grants: Grants.new(), queue: [], last_obstacles: Map() }
+}
 
 pub fn Locks.is_waiting(self, id: TransactionId) -> Bool { @queue.any(it => it.owner == id) }
 
@@ -294,13 +303,11 @@ pub fn Locks.release(edit self, ended: TransactionId) -> List<TransactionId> {
     }
   }
 
-  // Looking at a waiter again is costly, and only one that `ended` was holding up can be free now.
-  was_waiting = @is_waiting(ended)
-  may_be_free = @queue.map(it => was_waiting or @grants.blocks(ended, it.lock))
   waiters = replace(edit @queue, [])
   @grants.release_all(ended)
+  _ = @last_obstacles.swap_remove(ended)
 
-  var woken = List<TransactionId>(), suspect: TransactionId? = none
+  var woken = List<TransactionId>()
   for at, waiter in waiters {
     invariant is_in_order(@grants, @queue) and all_held_up(@grants, @queue)
     invariant every owner: TransactionId, wanted: Lock {
@@ -335,7 +342,7 @@ pub fn Locks.release(edit self, ended: TransactionId) -> List<TransactionId> {
     }
 
     if waiter.owner == ended { continue }
-    if may_be_free[at] and is_free(@grants, @queue, waiter, edit suspect) {
+    if is_free(@grants, @queue, waiter, edit @last_obstacles.get_or_insert(waiter.owner, 0)) {
       @grants.grant(waiter.owner, waiter.lock)
       woken.push(waiter.owner)
     } else {
@@ -346,15 +353,25 @@ pub fn Locks.release(edit self, ended: TransactionId) -> List<TransactionId> {
   woken
 }
 
-// A crowd tends to wait for the same holders, so the last one found, `suspect`, is tried first.
-fn is_free(grants: Grants, ahead: [Waiter], waiter: Waiter, edit suspect: TransactionId?) -> Bool {
+// Searches outward from the waiter's last obstacle, which is usually still there. So over its whole
+// wait, a waiter goes past each lock and request just a few times, in whatever order they end.
+fn is_free(grants: Grants, ahead: [Waiter], waiter: Waiter, edit last_obstacle: Place) -> Bool {
   claim result == not is_held_up(grants, ahead, waiter)
 
-  if suspect is some(holder) and holder != waiter.owner and grants.blocks(holder, waiter.lock) {
-    return false
+  start = last_obstacle.clamp(-ahead.size, grants.size())
+  for distance in 0..max(grants.size() - start, start + ahead.size) {
+    for place in [start + distance, start - distance - 1] {
+      if is_obstacle(grants, ahead, waiter, place) {
+        last_obstacle = place
+        return false
+      }
+    }
   }
 
-  if ahead.any(it => it.lock.conflicts_with(waiter.lock)) { return false }
-  suspect = grants.blockers(waiter.owner, waiter.lock).first()
-  suspect is none
+  true
+}
+
+fn is_obstacle(grants: Grants, ahead: [Waiter], waiter: Waiter, place: Place) -> Bool {
+  if place >= 0 { return grants.blocks_at(place, waiter.owner, waiter.lock) }
+  ahead.get(-1 - place) is some(earlier) and earlier.lock.conflicts_with(waiter.lock)
 }
