@@ -304,6 +304,32 @@ test "a missing script or database is reported, and nothing is created" with sce
   })
 }
 
+test "a script that's a folder is refused before a database is made or recovered" with scenarios {
+  with_tool(() => {
+    write_file("scripts/monday.txt", add_bakery)
+    expect run_command("run new scripts") == failure(2, "\"scripts\": it's a folder")
+    expect run_command("list new") == failure(3, "there's no database in that folder")
+    expect run_command("run new") == CommandResult {}
+      and run_command("list new") == CommandResult {}
+
+    write_file("db/cases.log", "{empty_log}torn")
+    expect run_command("run db scripts") == failure(2, "\"scripts\": it's a folder")
+    stdout = "ann begin -> ok\nann add 1 parcel 105 open Bakery -> ok\nann commit -> committed\n"
+    expect run_command("run db scripts/monday.txt")
+      == CommandResult { stdout, stderr: warning(4, 1) }
+  })
+}
+
+test "a run that's waiting for its first line holds the database" with scenarios {
+  with_tool(() => {
+    process = start_command("run db")
+    expect process.wait_for_exit(1s) is none
+    expect run_command("list db") == failure(3, "another process is using the database")
+    process.close_input()
+    expect process.wait_for_exit(1s) == 0 and listed() == ""
+  })
+}
+
 test "a damaged log is refused" with scenarios {
   with_tool(() => {
     _ = run_command("run db", input: add_bakery)

@@ -53,5 +53,10 @@ expect_text out -rw-------
 expect_exit 2 "$PROGRAM" run town/db missing
 expect_exit 3 "$PROGRAM" list missing
 
+expect_exit 2 "$PROGRAM" run mistyped < town
+expect_text err "\"standard input\": it's a folder"
+expect_exit 2 "$PROGRAM" run mistyped /dev/stdin < town
+[ ! -e mistyped ] || { echo 'a refused script left a folder behind'; exit 1; }
+
 expect_exit 0 "$PROGRAM" --help
 expect_text out usage
