@@ -740,6 +740,27 @@ fn prepare(folder: Str, condition: Condition, number: Int) {
   write_file("{folder}/.cases.log.d87df7a3de5a79ea.saving~", "left over")
 }
 
+test "a script that can't be read at all changes nothing, whatever the reason" with scenarios {
+  script = each("missing", "scripts", "scripts/", "link", "broken", "locked", "locked/x", "db", ".")
+  condition = each(none, some(Condition.empty), some(Condition.sealed), some(Condition.torn))
+  with_tool(() => {
+    if condition is some(it) { prepare("db", it, 7) }
+    write_file("scripts/monday.txt", add_bakery)
+    write_file("locked", add_bakery)
+    on_disk(() => {
+      file_details.chmod("locked", 0)
+      file_details.make_symlink("scripts", "link")
+      file_details.make_symlink("missing", "broken")
+    })
+
+    before = files_in("db")
+    result = run_command("run db {script}")
+    expect result.exit_code == 2 and result.stdout == "" and result.stderr.lines().size == 1
+    expect files_in("db") == before
+    expect main_host().edit_disk(disk => disk.is_folder("db")) == (condition is not none)
+  })
+}
+
 test "whenever a folder's name passes to another, a command keeps to just one" with scenarios {
   (opener, condition) = each(
     (Opener.run, Condition.empty),
