@@ -103,8 +103,17 @@ fn play(edit input: io.Reader, edit sessions: Sessions, edit log: Journal) {
   log.compact_if_due(sessions.engine.committed)
 }
 
+// A folder opens like a file, and only fails when it's read. But reading could wait, and a run has
+// to hold the database meanwhile. If the system won't say what the script is, reading it will tell.
+fn open_script(path: Path?) -> io.Reader {
+  input = io.reader_or_stdin(path)
+  found = io.stat(path else "/dev/stdin") catch _ { none }
+  if found?.kind is :folder { fail io.Error { path: input.name, reason: :is_folder } }
+  input
+}
+
 fn run(folder: Path, script_path: Path?) {
-  var input = io.reader_or_stdin(script_path) catch e { fail Failure.unreadable_script(e) }
+  var input = open_script(script_path) catch e { fail Failure.unreadable_script(e) }
   var (log, committed) = journal.open(folder, may_create: true)
   var sessions = Sessions.new(committed)
   play(edit input, edit sessions, edit log) catch Failure(failure) {
