@@ -360,6 +360,10 @@ fn is_free(grants: Grants, ahead: [Waiter], waiter: Waiter, edit last_obstacle: 
 
   start = last_obstacle.clamp(-ahead.size, grants.size())
   for distance in 0..max(grants.size() - start, start + ahead.size) {
+    invariant every place in start - distance..start + distance {
+      not is_obstacle(grants, ahead, waiter, place)
+    }
+
     for place in [start + distance, start - distance - 1] {
       if is_obstacle(grants, ahead, waiter, place) {
         last_obstacle = place
@@ -368,6 +372,8 @@ fn is_free(grants: Grants, ahead: [Waiter], waiter: Waiter, edit last_obstacle: 
     }
   }
 
+  prove every at in 0..ahead.size { not is_obstacle(grants, ahead, waiter, -1 - at) }
+  prove every at in 0..grants.size() { not is_obstacle(grants, ahead, waiter, at) }
   true
 }
 

@@ -183,11 +183,13 @@ fn Sessions.run_ready<E>(
         }
       }
 
+      prove step.clerk == clerk
       (event, woken) = @attempt(step, save)
       report(step, event)
       @add_woken(edit ready, woken)
       if event is :waits(_) {
         @sessions[clerk].pending.push_front(step)
+        prove queue_own_steps(@sessions)
         break
       }
     }
