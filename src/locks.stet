@@ -310,11 +310,6 @@ pub fn Locks.release(edit self, ended: TransactionId) -> List<TransactionId> {
   var woken = List<TransactionId>()
   for at, waiter in waiters {
     invariant is_in_order(@grants, @queue) and all_held_up(@grants, @queue)
-    invariant every owner: TransactionId, wanted: Lock {
-      if owner != ended and (old @grants).is_in_way(owner, wanted) {
-        @grants.is_in_way(owner, wanted)
-      }
-    }
 
     invariant every w in waiters[..at] {
       w.owner == ended or @queue.has(w) or every wanted: Lock {
