@@ -50,6 +50,10 @@ pub program_only unique type Journal {
 
 // A Folder follows no link, but the log or the seal may be a link to another file in the folder.
 fn follow_link(folder: io.Folder, name: Str, folder_path: Path, link_path: Path) -> Text {
+  claim if succeeds and result != name {
+    any io.Folder.stat(_, asked) returned found { asked == name and found?.kind is :link }
+  }
+
   if folder.stat(name)?.kind is not :link { return name }
   (top, target) = (io.real_path(folder_path), io.real_path(link_path))
 
