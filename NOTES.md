@@ -1,10 +1,7 @@
 # Notes
 
 ## Open questions about the spec
-- Should a `revert` that would put its case in a clash be refused? The ticket says that a revert
-  answers `ok`. But I can close, move or delete a case, and then put another on its land, and if
-  either is exclusive, bringing the first back would break rule 10. Undoing the other as well would
-  break rule 12. So for now it answers `refused: open cases are in the way`, and lists them.
+None.
 
 ## Rules that must always hold
 1. What I saw and what I saved are what they'd have been if the committed transactions had run one
@@ -25,6 +22,9 @@
 11. Transactions that each only add one case and then end never deadlock with each other.
 12. A revert never alters any other case, or anyone else's work.
 13. Nothing that I've reverted is ever saved, or seen by another clerk.
+14. A command never alters any database but the one that it opened, whatever happens to the folder's
+    name meanwhile.
+15. Recovery never lets anyone read my cases who couldn't read them before.
 
 ## Other rules
 - A case is a number, a run of parcels, a status (open or closed) and a title, and is plain or
@@ -64,7 +64,11 @@
   the log held when it was last closed. So does a seal with no log, even an unreadable seal.
 - If the warning about dropped bytes can't be written, the command exits 3 and leaves the log
   untouched. Each attempt that gets that far keeps another copy of the bytes.
-- A kept file gets the permissions of any new file, and not those of the log.
+- `cases.log` or `cases.seal` may be a link to another file in the folder. If it leads anywhere
+  else, or to nothing, or the folder's name changes just as it's followed, the command exits 3.
+- A kept file belongs to whoever ran the command that recovered the log.
+- If standard input is closed, or can't be read for any reason but being a folder, the run only
+  exits 2 after it has created or recovered the database.
 - If the seal is missing, damaged or on a bad sector, the log is recovered as after a crash, so
   nothing shows whether whole commits were cut off its end. A seal that the user may not read
   still stops the command, with exit code 3.
