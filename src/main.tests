@@ -114,10 +114,10 @@ test "runs and exclusiveness outlast reopening, compaction and recovery" with sc
   })
 }
 
-// Runs the steps in a transcript in which nobody waits, and expects just that transcript.
+// Runs the steps in a transcript, and expects just that transcript.
 fn expect_run(expected: Str) {
-  steps = expected.lines().filter(it => it.contains(" -> ")).map(it => it.cut_text(" -> ").0)
-  expect run_command("run db", input: steps.join("\n")) == CommandResult { stdout: "{expected}\n" }
+  result = run_command("run db", input: transcript.script_of(expected))
+  expect result == CommandResult { stdout: "{expected}\n" }
 }
 
 test "a revert takes back just one case's changes, if it has any" with scenarios {
@@ -235,12 +235,7 @@ test "a filer goes on when the last search of its parcel ends, in either order" 
     """
 
   commits = each(wide_first, narrow_first)
-  stdout = "{crowd}\n{commits}\nw0 commit -> committed\nw1 commit -> committed\n"
-  steps =
-    stdout.lines().filter(it => not it.ends_with("open -> ok")).map(it => it.cut_text(" -> ").0)
-  with_tool(() => {
-    expect run_command("run db", input: steps.join("\n")) == CommandResult { stdout }
-  })
+  with_tool(() => expect_run("{crowd}\n{commits}\nw0 commit -> committed\nw1 commit -> committed"))
 }
 
 test "a commit that only runs when the script has ended is saved" with scenarios {

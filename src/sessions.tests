@@ -18,33 +18,11 @@ fn play(steps: Str) -> Text {
   out.join("\n")
 }
 
-// Plays the steps in a transcript, and expects just that transcript. A step that waited or was
-// queued is printed again when it runs, but is only given once.
-fn expect_transcript(expected: Str) {
-  var steps = List<Text>(), unfinished = Set<Text>()
-  for line in expected.lines() {
-    (step, some(answer)) = line.cut_text(" -> ") else continue
-    if not unfinished.swap_remove(step) { steps.push(step) }
-    if answer.starts_with("waits") or answer == "queued" { unfinished.add(step) }
-  }
-
-  expect play(steps.join("\n")) == expected
-}
+// Plays the steps in a transcript, and expects just that transcript.
+fn expect_transcript(expected: Str) { expect play(transcript.script_of(expected)) == expected }
 
 test "a waiting clerk's steps queue, and run when the lock is free" {
-  output = play("""
-    ann begin
-    bob begin
-    ann search parcels 10..20
-    bob add 7 parcel 12 open Bakery
-    bob commit
-    bob begin
-    bob read 7
-    ann commit
-    bob abort
-    """)
-
-  expect output == """
+  expect_transcript("""
     ann begin -> ok
     bob begin -> ok
     ann search parcels 10..20 -> found 0
@@ -59,26 +37,11 @@ test "a waiting clerk's steps queue, and run when the lock is free" {
     bob read 7 -> found 1
       case 7 parcel 12 open Bakery
     bob abort -> aborted
-    """
+    """)
 }
 
 test "a deadlock's loser skips the rest of its transaction, and can begin again" {
-  output = play("""
-    ann begin
-    bob begin
-    ann add 1 parcel 1 open
-    bob add 2 parcel 2 open
-    ann read 2
-    bob read 1
-    bob delete 1
-    bob commit
-    bob begin
-    bob delete 2
-    ann commit
-    bob commit
-    """)
-
-  expect output == """
+  expect_transcript("""
     ann begin -> ok
     bob begin -> ok
     ann add 1 parcel 1 open -> ok
@@ -93,33 +56,31 @@ test "a deadlock's loser skips the rest of its transaction, and can begin again"
     ann commit -> committed
     bob delete 2 -> refused: no such case
     bob commit -> committed
-    """
+    """)
 }
 
 test "at the end of the script, idle transactions abort and waiting ones go on" {
-  output = play("""
-    ann begin
-    bob begin
-    bob add 1 parcel 1 open Draft
-    ann add 1 parcel 2 open
-    ann commit
-    """)
-
-  expect output.lines()[3..].join("\n") == """
+  expect_transcript("""
+    ann begin -> ok
+    bob begin -> ok
+    bob add 1 parcel 1 open Draft -> ok
     ann add 1 parcel 2 open -> waits for bob
     ann commit -> queued
     bob (still open at the end of the script) -> aborted
     ann add 1 parcel 2 open -> ok
     ann commit -> committed
-    """
+    """)
 }
 
 test "at the end of the script, the oldest idle transaction aborts first" {
-  expect play("bob begin\ncyd begin\nann begin").lines()[3..].join("\n") == """
+  expect_transcript("""
+    bob begin -> ok
+    cyd begin -> ok
+    ann begin -> ok
     bob (still open at the end of the script) -> aborted
     cyd (still open at the end of the script) -> aborted
     ann (still open at the end of the script) -> aborted
-    """
+    """)
 }
 
 test "a clerk's steps have to be between a begin and its end" {
