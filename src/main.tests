@@ -238,6 +238,100 @@ test "a filer goes on when the last search of its parcel ends, in either order" 
   with_tool(() => expect_run("{crowd}\n{commits}\nw0 commit -> committed\nw1 commit -> committed"))
 }
 
+test "a search of case numbers locks its gaps too, and a script may have comments" with scenarios {
+  stdout = """
+    ann begin -> ok
+    bob begin -> ok
+    ann search cases 1..9 -> found 0
+    bob search cases 5..20 -> found 0
+    ann add 7 parcel 105 open Bakery -> waits for bob
+    cyd begin -> ok
+    cyd add 21 parcel 105 open Boathouse -> ok
+    cyd commit -> committed
+    bob add 8 parcel 110 open Foundry -> aborted: deadlock with ann
+    ann add 7 parcel 105 open Bakery -> ok
+    bob commit -> skipped: the transaction was aborted
+    ann commit -> committed
+    bob begin -> ok
+    bob search cases 1..21 -> found 2
+      case 7 parcel 105 open Bakery
+      case 21 parcel 105 open Boathouse
+    bob commit -> committed
+
+    """
+
+  with_tool(() => {
+    write_file(
+      "monday.txt",
+      "# Both clerks look for a free number first.\n\n{transcript.script_of(stdout)}\n",
+    )
+    expect run_command("run db monday.txt") == CommandResult { stdout }
+  })
+}
+
+test "later runs find what the end of a script, a bad line and refused reverts left"
+    with scenarios {
+  before_bad_line = """
+    dee begin -> ok
+    dee search parcels 0..99 -> found 1
+      case 1 parcel 10 open Bakery
+    eve begin -> ok
+    eve delete 1 -> waits for dee
+    eve commit -> queued
+
+    """
+
+  with_tool(() => {
+    expect_run("""
+      bob begin -> ok
+      bob read 1 -> found 0
+      cyd begin -> ok
+      cyd add 2 parcel 20 open Draft -> ok
+      ann begin -> ok
+      ann add 1 parcel 10 open Bakery -> waits for bob
+      ann commit -> queued
+      bob (still open at the end of the script) -> aborted
+      ann add 1 parcel 10 open Bakery -> ok
+      ann commit -> committed
+      cyd (still open at the end of the script) -> aborted
+      """)
+
+    expect run_command("compact db") == CommandResult {}
+
+    input = "{transcript.script_of(before_bad_line)}\ndee begin\ndee commit\n"
+    bad_line = failure(1, "line 6: this clerk's last transaction has no commit or abort")
+    expect run_command("run db", input: input)
+      == CommandResult { ..bad_line, stdout: before_bad_line }
+
+    expect_run("""
+      ann begin -> ok
+      ann add 3 parcel 30 exclusive open Mall -> ok
+      ann add 4 parcel 40 exclusive open Barn -> ok
+      ann commit -> committed
+      ann begin -> ok
+      ann change 3 parcel 50 -> ok
+      ann change 4 parcel 30 -> ok
+      ann change 3 parcel 40 -> ok
+      ann revert 3 -> refused: open cases are in the way
+        case 4 parcel 30 exclusive open Barn
+      ann revert 4 -> refused: open cases are in the way
+        case 3 parcel 40 exclusive open Mall
+      ann change 4 status closed -> ok
+      ann revert 3 -> ok
+      ann revert 4 -> ok
+      ann change 4 title -> ok
+      ann commit -> committed
+      """)
+
+    expect listed() == """
+      case 1 parcel 10 open Bakery
+      case 3 parcel 30 exclusive open Mall
+      case 4 parcel 40 exclusive open
+
+      """
+  })
+}
+
 test "a commit that only runs when the script has ended is saved" with scenarios {
   with_tool(() => {
     result = run_command("run db", input: "bob begin\nbob read 1\n{add_bakery}")

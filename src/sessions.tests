@@ -59,6 +59,45 @@ test "a deadlock's loser skips the rest of its transaction, and can begin again"
     """)
 }
 
+test "a search waits in line behind a writer, unless that writer is waiting for it" {
+  expect_transcript("""
+    ann begin -> ok
+    ann search parcels 10..20 -> found 0
+    bob begin -> ok
+    bob add 1 parcel 15 open Barn -> waits for ann
+    cyd begin -> ok
+    cyd search parcels 15..30 -> waits for bob
+    cyd abort -> queued
+    ann search parcels 12..40 -> found 0
+    ann commit -> committed
+    bob add 1 parcel 15 open Barn -> ok
+    bob commit -> committed
+    cyd search parcels 15..30 -> found 1
+      case 1 parcel 15 open Barn
+    cyd abort -> aborted
+    """)
+}
+
+test "of three clerks in a ring of waits, the one who closes it loses" {
+  expect_transcript("""
+    ann begin -> ok
+    bob begin -> ok
+    cyd begin -> ok
+    ann add 1 parcel 10 open Mall -> ok
+    bob add 2 parcel 20 open Barn -> ok
+    cyd add 3 parcel 30 open Mill -> ok
+    ann read 2 -> waits for bob
+    bob read 3 -> waits for cyd
+    cyd read 1 -> aborted: deadlock with ann
+    bob read 3 -> found 0
+    cyd commit -> skipped: the transaction was aborted
+    bob commit -> committed
+    ann read 2 -> found 1
+      case 2 parcel 20 open Barn
+    ann commit -> committed
+    """)
+}
+
 test "at the end of the script, idle transactions abort and waiting ones go on" {
   expect_transcript("""
     ann begin -> ok
