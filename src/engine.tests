@@ -1,3 +1,6 @@
+import ./cases { ParcelRun }
+import ./change { Field }
+
 type DiskDown {}
 
 fn open_case(number: Id, parcel: Id) -> Case {

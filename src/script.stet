@@ -1,6 +1,6 @@
 // The lines of a script. Each is a clerk's name and what that clerk does next.
 import ./cases { Case, Id, Index, ParcelRun, Range, Status }
-import ./engine { Change, Field }
+import ./change { Change, Field }
 
 pub type Action = begin | search(Range) | change(Change) | revert(Id) | commit | abort
 

@@ -2,7 +2,8 @@
 // that clerk's later steps queue behind it and other clerks carry on.
 import sorted
 import ./cases { Case, Cases, Write }
-import ./engine { Blocked, Engine, Outcome }
+import ./change { Outcome }
+import ./engine { Blocked, Engine }
 import ./grants { TransactionId }
 import ./script { Step }
 

@@ -1,6 +1,6 @@
 import random
 import ./cases { Id, ParcelRun, Range, Status }
-import ./engine { Change }
+import ./change { Change }
 import ./grants { Kind, Lock }
 import ./lock_model { LockModel, Verdict }
 import ./script { Action }
