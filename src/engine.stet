@@ -1,5 +1,7 @@
 // Transactions, by strict two-phase locking: an operation locks what it reads or writes first, and
 // the locks last until the transaction ends. Nothing here touches the disk.
+part engine_terms, engine_lemmas
+
 import ./cases { Case, Cases, Id, Range, Write }
 import ./change { Change, Outcome }
 import ./draft { Draft }
@@ -69,276 +71,6 @@ pub type Engine {
 
   // Only a commit changes what's committed.
   claim every pub method except [commit] { identical(@committed, old @committed) }
-
-pub spec fn Engine.is_open(self, id: TransactionId) -> Bool { @drafts.has(id) }
-
-pub spec fn Engine.is_waiting(self, id: TransactionId) -> Bool { @locks.is_waiting(id) }
-
-pub spec fn Engine.has_written(self, id: TransactionId, number: Id) -> Bool {
-  @drafts.get(id) is some(draft) and draft.touched.has(number)
-}
-
-// A transaction sees its own last write to a case, or else what's committed.
-pub spec fn Engine.view(self, id: TransactionId, number: Id) -> Case? {
-  if @has_written(id, number) { @drafts[id].cases.get(number) } else { @committed.get(number) }
-}
-
-// These are the transaction's last writes to each case: all of them, and nobody else's.
-pub spec fn Engine.has_writes(self, id: TransactionId, writes: [Write]) -> Bool {
-  (every write in writes {
-    @has_written(id, write.number()) and write.leaves() == @view(id, write.number())
-  })
-    and every number: Id {
-      if @has_written(id, number) {
-        any write in writes { write.number() == number }
-      }
-    }
-}
-
-// No other transaction has begun or ended, or had its writes changed.
-pub spec fn leaves_others_alone(before: Engine, after: Engine, id: TransactionId) -> Bool {
-  every other: TransactionId {
-    other == id or identical(after.drafts.get(other), before.drafts.get(other))
-  }
-}
-
-// `woken` lists the other transactions that have stopped waiting, once each, and none has started.
-pub spec fn wakes(
-  before: Engine,
-  after: Engine,
-  id: TransactionId,
-  woken: [TransactionId],
-) -> Bool {
-  has_no_repeats(woken) and not woken.has(id) and every other: TransactionId {
-    if woken.has(other) {
-      before.is_waiting(other) and not after.is_waiting(other)
-    } else {
-      other == id or after.is_waiting(other) == before.is_waiting(other)
-    }
-  }
-}
-
-// It never happens that all the open transactions are waiting.
-pub proof fn someone_is_running(engine: Engine, id: TransactionId) {
-  require engine.is_open(id)
-  claim any other: TransactionId { engine.is_open(other) and not engine.is_waiting(other) }
-
-  if engine.is_waiting(id) {
-    someone_can_proceed(engine.locks)
-    spec wanted = engine.locks.queue[0].lock
-    prove every holder: TransactionId {
-      if engine.locks.grants.is_in_way(holder, wanted) { engine.is_open(holder) }
-    } by {
-      in_way_means_holding(engine.locks.grants, holder, wanted)
-    }
-  }
-}
-
-spec fn has_gained(before: Engine, after: Engine, id: TransactionId, kind: Kind, key: Int) -> Bool {
-  after.locks.grants.holds(id, kind, key) and not before.locks.grants.holds(id, kind, key)
-}
-
-spec fn has_locked_run(grants: Grants, id: TransactionId, stored: Case?) -> Bool {
-  if stored is some(case) { grants.holds_all(id, Lock.on_run(case)) }
-}
-
-spec fn has_locked_writes(
-  grants: Grants,
-  id: TransactionId,
-  draft: Draft,
-  committed: Cases,
-) -> Bool {
-  every number in draft.touched {
-    grants.holds(id, :write_numbers, number)
-      and has_locked_run(grants, id, committed.get(number))
-      and has_locked_run(grants, id, draft.cases.get(number))
-  }
-}
-
-// These are the cases once the transaction has committed.
-spec fn Engine.commits_to(self, id: TransactionId, after: Cases) -> Bool {
-  @is_open(id) and every number: Id { after.get(number) == @view(id, number) }
-}
-
-spec fn Engine.has_searched(self, id: TransactionId, range: Range) -> Bool {
-  every key: Int {
-    if range.low <= key <= range.high { @locks.grants.holds(id, Lock.to_read(range).kind, key) }
-  }
-}
-
-spec fn is_in(range: Range, stored: Case?) -> Bool { stored is some(case) and range.covers(case) }
-
-spec fn are_same_in(range: Range, before: Cases, after: Cases) -> Bool {
-  every number: Int {
-    if is_in(range, before.get(number)) or is_in(range, after.get(number)) {
-      before.get(number) == after.get(number)
-    }
-  }
-}
-
-spec fn is_in_way(wanted: Case, stored: Case?) -> Bool {
-  stored is some(case) and wanted.clashes_with(case)
-}
-
-spec fn are_same_in_way_of(wanted: Case, before: Cases, after: Cases) -> Bool {
-  every number: Id {
-    if is_in_way(wanted, before.get(number)) or is_in_way(wanted, after.get(number)) {
-      before.get(number) == after.get(number)
-    }
-  }
-}
-
-spec fn is_clear(draft: Draft, committed: Cases) -> Bool {
-  opaque
-  every own: Id, other: Id {
-    if draft.cases.get(own) is some(case) {
-      not is_in_way(case, draft.cases.get(other))
-        and (draft.touched.has(other) or not is_in_way(case, committed.get(other)))
-    }
-  }
-}
-
-// These are just the cases that the transaction sees in the way of this one.
-spec fn Engine.sees_in_way(self, id: TransactionId, wanted: Case, found: [Case]) -> Bool {
-  (every case in found { wanted.clashes_with(case) and @view(id, case.number) == case })
-    and every number: Id {
-      if is_in_way(wanted, @view(id, number)) {
-        any it in found { @view(id, number) == it }
-      }
-    }
-}
-
-proof fn written_case_is_unsearched(
-  engine: Engine,
-  writer: TransactionId,
-  reader: TransactionId,
-  range: Range,
-  stored: Case?,
-) {
-  require writer != reader and engine.has_searched(reader, range)
-  require has_locked_run(engine.locks.grants, writer, stored)
-  require if stored is some(case) {
-    engine.locks.grants.holds(writer, :write_numbers, case.number)
-  }
-
-  claim not is_in(range, stored)
-
-  if stored is some(case) and range.covers(case) {
-    spec shared_key = max(case.key(range.index), range.low)
-    prove engine.locks.grants.holds(reader, Lock.to_read(range).kind, shared_key)
-  }
-}
-
-proof fn commit_spares_search(
-  engine: Engine,
-  writer: TransactionId,
-  after: Cases,
-  reader: TransactionId,
-  range: Range,
-) {
-  require engine.commits_to(writer, after)
-  require writer != reader and engine.has_searched(reader, range)
-  claim are_same_in(range, engine.committed, after)
-
-  spec draft = engine.drafts[writer]
-  prove every number in draft.touched {
-    not is_in(range, engine.committed.get(number)) and not is_in(range, draft.cases.get(number))
-  } by {
-    written_case_is_unsearched(engine, writer, reader, range, engine.committed.get(number))
-    written_case_is_unsearched(engine, writer, reader, range, draft.cases.get(number))
-  }
-}
-
-// Two transactions can't both have the locks for cases that clash.
-proof fn locked_cases_dont_clash(
-  grants: Grants,
-  asker: TransactionId,
-  wanted: Case,
-  writer: TransactionId,
-  stored: Case?,
-) {
-  require asker != writer
-  require has_locked_run(grants, asker, wanted) and has_locked_run(grants, writer, stored)
-  claim not is_in_way(wanted, stored)
-
-  // They'd both hold the first parcel that the cases share, and one would hold it exclusively.
-  if stored is some(case) and wanted.clashes_with(case) {
-    spec parcel = max(wanted.run.first, case.run.first)
-    prove grants.holds(asker, Lock.on_run(wanted).kind, parcel)
-    prove grants.holds(writer, Lock.on_run(case).kind, parcel)
-  }
-}
-
-proof fn commit_spares_run(
-  engine: Engine,
-  writer: TransactionId,
-  after: Cases,
-  asker: TransactionId,
-  wanted: Case,
-) {
-  require engine.commits_to(writer, after)
-  require writer != asker and has_locked_run(engine.locks.grants, asker, wanted)
-  claim are_same_in_way_of(wanted, engine.committed, after)
-
-  spec draft = engine.drafts[writer]
-  prove every number in draft.touched {
-    not is_in_way(wanted, engine.committed.get(number))
-      and not is_in_way(wanted, draft.cases.get(number))
-  } by {
-    locked_cases_dont_clash(
-      engine.locks.grants,
-      asker,
-      wanted,
-      writer,
-      engine.committed.get(number),
-    )
-    locked_cases_dont_clash(engine.locks.grants, asker, wanted, writer, draft.cases.get(number))
-  }
-}
-
-// A commit leaves another transaction with the locks for its writes, as it wrote none of its cases.
-proof fn commit_spares_writes(
-  engine: Engine,
-  writer: TransactionId,
-  after: Cases,
-  kept: Grants,
-  other: TransactionId,
-) {
-  require engine.commits_to(writer, after) and engine.is_open(other) and other != writer
-  require every kind: Kind, key: Int {
-    if engine.locks.grants.holds(other, kind, key) { kept.holds(other, kind, key) }
-  }
-
-  claim has_locked_writes(kept, other, engine.drafts[other], after)
-
-  prove every number in engine.drafts[other].touched {
-    not engine.has_written(writer, number) and after.get(number) == engine.committed.get(number)
-  }
-}
-
-proof fn commit_leaves_clear(
-  engine: Engine,
-  writer: TransactionId,
-  after: Cases,
-  other: TransactionId,
-) {
-  require engine.commits_to(writer, after) and engine.is_open(other) and other != writer
-  claim is_clear(engine.drafts[other], after)
-
-  spec draft = engine.drafts[other]
-  prove every own: Id {
-    if draft.cases.get(own) is some(case) { are_same_in_way_of(case, engine.committed, after) }
-  } by {
-    if draft.cases.get(own) is some(case) { commit_spares_run(engine, writer, after, other, case) }
-  }
-}
-
-proof fn commit_keeps_land_exclusive(engine: Engine, writer: TransactionId, after: Cases) {
-  require engine.commits_to(writer, after)
-  claim if engine.committed.keeps_land_exclusive() { after.keeps_land_exclusive() }
-
-  prove is_clear(engine.drafts[writer], engine.committed)
-}
 
 pub fn Engine.new(take committed: Cases) -> Engine {
   Engine { committed, drafts: Map(), locks: Locks.new(), next_id: 1 }
