@@ -145,16 +145,8 @@ pub fn Engine.change(edit self, id: TransactionId, change: Change) -> Outcome {
     change.outcome_over(seen) == (if result is :in_the_way(_) { :done } else { result })
   }
 
-  // It's refused if it would leave its case in a clash, and lists just the cases in its way.
-  claim if succeeds and change.write_over(seen) is some(:put(wanted)) {
-    has_locked_run(@locks.grants, id, wanted)
-      and if result is :in_the_way(found) {
-        not found.is_empty() and (old self).sees_in_way(id, wanted, found)
-      } else {
-        (old self).sees_in_way(id, wanted, [])
-      }
-  } else if succeeds {
-    result is not :in_the_way(_)
+  claim if succeeds {
+    refuses_just_a_clash(old self, self, id, change.write_over(seen)?.leaves(), result)
   }
 
   claim if succeeds { @locks.grants.holds(id, :write_numbers, change.number()) }
@@ -211,12 +203,17 @@ pub fn Engine.change(edit self, id: TransactionId, change: Change) -> Outcome {
     // This lock already keeps others from writing any case that could clash. Taking a search's lock
     // as well would let two clerks who only add a case deadlock.
     @acquire(id, Lock.on_run(case))
-    in_the_way = @drafts[id].in_way_of(@committed, case)
-    if not in_the_way.is_empty() { return :in_the_way(in_the_way) }
+    if @refusal_for_clash(id, case) is some(refusal) { return refusal }
   }
 
   @record(id, write)
   :done
+}
+
+// Returns none if the transaction sees no case in this one's way.
+fn Engine.refusal_for_clash(self, id: TransactionId, wanted: Case) -> Outcome? {
+  found = @drafts[id].in_way_of(@committed, wanted)
+  if found.is_empty() { none } else { :in_the_way(found) }
 }
 
 // Puts a write in a transaction's draft, once it has all the locks for it.
@@ -253,17 +250,13 @@ pub fn Engine.revert(edit self, id: TransactionId, number: Id) -> Outcome {
     identical(@drafts, old @drafts)
   }
 
-  // It's refused if it would leave its case in a clash, and lists just the cases in its way.
-  claim if (old self).has_written(id, number) and @committed.get(number) is some(wanted) {
-    has_locked_run(@locks.grants, id, wanted)
-      and if result is :in_the_way(found) {
-        not found.is_empty() and (old self).sees_in_way(id, wanted, found)
-      } else {
-        (old self).sees_in_way(id, wanted, [])
-      }
+  spec restored = if (old self).has_written(id, number) {
+    (old @committed).get(number)
   } else {
-    result is not :in_the_way(_)
+    none
   }
+
+  claim refuses_just_a_clash(old self, self, id, restored, result)
 
   // It alters no other case, nobody else's work and no lock.
   claim every other: Id {
@@ -280,8 +273,7 @@ pub fn Engine.revert(edit self, id: TransactionId, number: Id) -> Outcome {
   // The transaction may have put other cases on this one's land since it changed it.
   if @committed.get(number) is some(case) {
     prove has_locked_run(@locks.grants, id, case)
-    in_the_way = @drafts[id].in_way_of(@committed, case)
-    if not in_the_way.is_empty() { return :in_the_way(in_the_way) }
+    if @refusal_for_clash(id, case) is some(refusal) { return refusal }
   }
 
   @drafts[id].revert(number)

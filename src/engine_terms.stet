@@ -122,3 +122,24 @@ spec fn Engine.sees_in_way(self, id: TransactionId, wanted: Case, found: [Case])
       }
     }
 }
+
+// A step is refused if it would leave its case in a clash, and lists just the cases in its way.
+// Either way it has locked that case's run. `wanted` is none if the step would leave no case.
+spec fn refuses_just_a_clash(
+  before: Engine,
+  after: Engine,
+  id: TransactionId,
+  wanted: Case?,
+  outcome: Outcome,
+) -> Bool {
+  if wanted is some(case) {
+    has_locked_run(after.locks.grants, id, case)
+      and if outcome is :in_the_way(found) {
+        not found.is_empty() and before.sees_in_way(id, case, found)
+      } else {
+        before.sees_in_way(id, case, [])
+      }
+  } else {
+    outcome is not :in_the_way(_)
+  }
+}
