@@ -110,19 +110,12 @@ pub fn Engine.search(edit self, id: TransactionId, range: Range) -> List<Case> {
   }
 
   claim leaves_others_alone(old self, self, id)
-  claim if fails Blocked.deadlock(_, _) {
-    not @is_open(id)
+  claim if succeeds { identical(@drafts, old @drafts) }
+  claim if fails Blocked(why) {
+    is_blocked(old self, self, id, why)
   } else {
-    identical(@drafts, old @drafts)
+    goes_on(old self, self, id)
   }
-
-  claim if fails Blocked.deadlock(_, woken) {
-    wakes(old self, self, id, woken)
-  } else {
-    wakes(old self, self, id, [])
-  }
-
-  claim @is_waiting(id) == fails Blocked.waits(_)
 
   // Work in other ranges doesn't hold it up, and it locks nothing there.
   claim if fails { (old @locks).is_contested(id, Lock.to_read(range)) }
@@ -152,27 +145,20 @@ pub fn Engine.change(edit self, id: TransactionId, change: Change) -> Outcome {
   claim if succeeds { @locks.grants.holds(id, :write_numbers, change.number()) }
   claim if succeeds and result is :done {
     @has_written(id, change.number()) and change.turns(seen, @view(id, change.number()))
-  } else if fails Blocked.deadlock(_, _) {
-    not @is_open(id)
-  } else {
+  } else if succeeds {
     identical(@drafts, old @drafts)
   }
 
-  claim every other: Id {
-    if succeeds and other != change.number() {
-      @has_written(id, other) == (old self).has_written(id, other)
-        and @view(id, other) == (old self).view(id, other)
-    }
+  claim if succeeds {
+    leaves_other_cases_alone(old self, self, id, change.number())
   }
 
   claim leaves_others_alone(old self, self, id)
-  claim if fails Blocked.deadlock(_, woken) {
-    wakes(old self, self, id, woken)
+  claim if fails Blocked(why) {
+    is_blocked(old self, self, id, why)
   } else {
-    wakes(old self, self, id, [])
+    goes_on(old self, self, id)
   }
-
-  claim @is_waiting(id) == fails Blocked.waits(_)
 
   // Work on other keys doesn't hold it up, and it locks none of them.
   claim if fails Blocked.deadlock(_, _) { Engine.acquire failed Blocked.deadlock(_, _) }
@@ -224,14 +210,8 @@ fn Engine.record(edit self, id: TransactionId, take write: Write) {
   proved require if write is :put(case) { @sees_in_way(id, case, []) }
   claim identical(@committed, old @committed) and identical(@locks, old @locks)
   claim @is_open(id) and leaves_others_alone(old self, self, id)
-  claim every number: Id {
-    if number == write.number() {
-      @has_written(id, number) and @view(id, number) == write.leaves()
-    } else {
-      @has_written(id, number) == (old self).has_written(id, number)
-        and @view(id, number) == (old self).view(id, number)
-    }
-  }
+  claim @has_written(id, write.number()) and @view(id, write.number()) == write.leaves()
+  claim leaves_other_cases_alone(old self, self, id, write.number())
 
   @drafts[id].apply(write)
 }
@@ -259,13 +239,7 @@ pub fn Engine.revert(edit self, id: TransactionId, number: Id) -> Outcome {
   claim refuses_just_a_clash(old self, self, id, restored, result)
 
   // It alters no other case, nobody else's work and no lock.
-  claim every other: Id {
-    if other != number {
-      @has_written(id, other) == (old self).has_written(id, other)
-        and @view(id, other) == (old self).view(id, other)
-    }
-  }
-
+  claim leaves_other_cases_alone(old self, self, id, number)
   claim @is_open(id) and leaves_others_alone(old self, self, id) and identical(@locks, old @locks)
 
   if not @drafts[id].touched.has(number) { return :nothing_to_revert }
@@ -370,25 +344,19 @@ fn Engine.acquire(edit self, id: TransactionId, lock: Lock) {
   claim identical(@committed, old @committed)
   claim if succeeds { @is_running(id) and @locks.grants.holds_all(id, lock) }
   claim leaves_others_alone(old self, self, id)
-  claim if fails Blocked.deadlock(_, _) {
-    not @is_open(id)
-  } else {
-    identical(@drafts, old @drafts)
-  }
-
+  claim if succeeds { identical(@drafts, old @drafts) }
   claim every owner: TransactionId, kind: Kind, key: Int {
     if (old @locks).grants.holds(owner, kind, key) and @drafts.has(owner) {
       @locks.grants.holds(owner, kind, key)
     }
   }
 
-  claim if fails Blocked.deadlock(_, woken) {
-    wakes(old self, self, id, woken)
+  claim if fails Blocked(why) {
+    is_blocked(old self, self, id, why)
   } else {
-    wakes(old self, self, id, [])
+    goes_on(old self, self, id)
   }
 
-  claim @is_waiting(id) == fails Blocked.waits(_)
   claim if fails {
     (old @locks).is_contested(id, lock)
   } else {

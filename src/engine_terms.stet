@@ -33,6 +33,21 @@ pub spec fn leaves_others_alone(before: Engine, after: Engine, id: TransactionId
   }
 }
 
+// The transaction sees every case but this one as it did, and has written the same ones.
+spec fn leaves_other_cases_alone(
+  before: Engine,
+  after: Engine,
+  id: TransactionId,
+  number: Id,
+) -> Bool {
+  every other: Id {
+    if other != number {
+      after.has_written(id, other) == before.has_written(id, other)
+        and after.view(id, other) == before.view(id, other)
+    }
+  }
+}
+
 // `woken` lists the other transactions that have stopped waiting, once each, and none has started.
 pub spec fn wakes(
   before: Engine,
@@ -46,6 +61,23 @@ pub spec fn wakes(
     } else {
       other == id or after.is_waiting(other) == before.is_waiting(other)
     }
+  }
+}
+
+// An operation that got its locks isn't waiting, and has woken nobody.
+spec fn goes_on(before: Engine, after: Engine, id: TransactionId) -> Bool {
+  not after.is_waiting(id) and wakes(before, after, id, [])
+}
+
+// One that has to wait has written nothing and woken nobody. One that lost a deadlock has ended its
+// transaction, and woken just those whom it lists.
+spec fn is_blocked(before: Engine, after: Engine, id: TransactionId, why: Blocked) -> Bool {
+  match why {
+    :waits(_) => after.is_waiting(id)
+      and identical(after.drafts, before.drafts)
+      and wakes(before, after, id, [])
+    :deadlock(_, woken) =>
+      not after.is_open(id) and not after.is_waiting(id) and wakes(before, after, id, woken)
   }
 }
 
