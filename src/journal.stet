@@ -11,7 +11,7 @@ import file_trees
 import io
 import unix { Stderr }
 import ./cases { Cases, Write }
-import ./log_format { Damage, Extent }
+import ./log_format { Damage, Extent, Replayed }
 
 const min_bytes_to_compact = 1 << 20
 const seal_magic = "caselock seal v2\n"
@@ -34,10 +34,28 @@ fn Seal.decode(saved: [u8]) -> Seal? {
   if rest.le32(0) == crc.crc32c(0, body) { bytes.try_decode<Seal>(body) } else { none }
 }
 
+// A seal that's damaged, or on a bad sector, only shows that there was a log, which is recovered as
+// if it had no seal.
+type SealState = missing | unreadable | readable(Seal)
+
 pub type OpenError = in_use | no_database | log_missing | damaged(Damage)
 
+table DatabaseFile | file_name: Str {
+  log              | "cases.log"
+  seal             | "cases.seal"
+}
+
+// The names are written out, since a path that's filled in from `file_name` would count as data,
+// and refuse a link that leads back into the folder by way of `..`.
+fn DatabaseFile.path_in(self, folder: Path) -> Path {
+  match self {
+    :log => "{folder}/cases.log"
+    :seal => "{folder}/cases.seal"
+  }
+}
+
 // The folder is held open, since its name may come to mean another. The other two are paths in it.
-program_only type Files { folder: io.Folder, log: Text, seal: Text }
+program_only type Files { folder: io.Folder, log_name: Text, seal_name: Text }
 
 // After any failure, drop the journal and open it again, since its files may be ahead of it.
 pub program_only unique type Journal {
@@ -45,27 +63,7 @@ pub program_only unique type Journal {
   lock: io.Lock,
   log: io.Appender,
   extent: Extent,
-  seal: Seal?,
-}
-
-// A Folder follows no link, but the log or the seal may be a link to another file in the folder.
-fn follow_link(folder: io.Folder, name: Str, folder_path: Path, link_path: Path) -> Text {
-  claim if succeeds and result != name {
-    any io.Folder.stat(_, asked) returned found { asked == name and found?.kind is :link }
-  }
-
-  if folder.stat(name)?.kind is not :link { return name }
-  (top, target) = (io.real_path(folder_path), io.real_path(link_path))
-
-  // Those were looked up by the folder's name, so they only count if it still has that name.
-  has_name =
-    io.stat(folder_path) is some(named) and folder.stat() is some(held) and named.is_same_file(held)
-  if not has_name { fail folder.error(name, :changed) }
-  target.strip_prefix("{top}/") else fail folder.error(name, :denied)
-}
-
-fn read_if_present(folder: io.Folder, name: Str) -> List<u8>? {
-  some(folder.read(name)) catch io.Error { reason: :missing, .. } { none }
+  seal: SealState,
 }
 
 // These bytes have been saved in a new file, and standard error has taken a warning.
@@ -91,7 +89,7 @@ pub fn open(path: Path, may_create: Bool) -> (Journal, Cases) {
 
   // Only the log is ever replaced, and there's no other way to change it or a kept file.
   claim before io.Folder.save(_, name, _, _, _) {
-    any follow_link(_, given, _, _) returned log { given == "cases.log" and name == log }
+    any follow_link(_, _, given) returned log { given.file_name == "cases.log" and name == log }
   }
 
   claim before io.Folder.remove(_, name, _) { name.starts_with(".cases.") }
@@ -107,45 +105,77 @@ pub fn open(path: Path, may_create: Bool) -> (Journal, Cases) {
     io.Folder.remove,
   ]
 
+  (folder, lock) = lock_folder(path, may_create)
+  files = find_files(folder, path)
+  seal = read_seal(files)
+  (cases, extent) = if read_if_present(files.folder, files.log_name) is some(saved) {
+    load(files, saved, seal)
+  } else {
+    if seal is not :missing { fail OpenError.log_missing }
+    if not may_create { fail OpenError.no_database }
+    create(files, path)
+  }
+
+  log = files.folder.open_appender(files.log_name)
+  (Journal { files, lock, log, extent, seal }, cases)
+}
+
+fn lock_folder(path: Path, may_create: Bool) -> (io.Folder, io.Lock) {
   if may_create { io.make_folders(path) }
   folder = io.Folder.open_to_edit(path) catch io.Error { reason: :missing, .. } {
     fail OpenError.no_database
   }
 
   lock = folder.lock(0s) catch io.Error { reason: :busy, .. } { fail OpenError.in_use }
-  log_name = follow_link(folder, "cases.log", path, "{path}/cases.log")
-  seal_name = follow_link(folder, "cases.seal", path, "{path}/cases.seal")
-  files = Files { folder, log: log_name, seal: seal_name }
-
-  // A seal that's damaged, or on a bad sector, only shows that there was a log, which is recovered
-  // as if it had no seal.
-  saved_seal = read_if_present(files.folder, files.seal) catch io.Error { reason: :other, .. } {
-    some([])
-  }
-
-  seal = if saved_seal is some(saved) { Seal.decode(saved) } else { none }
-
-  (cases, extent) = if read_if_present(files.folder, files.log) is some(saved) {
-    recover(files, saved, seal)
-  } else {
-    if saved_seal is not none { fail OpenError.log_missing }
-    if not may_create { fail OpenError.no_database }
-
-    // An earlier run may have made the folder and died before it was synced.
-    io.sync_parent(path)
-    (Cases.new(), start_log(files, Cases.new()))
-  }
-
-  log = files.folder.open_appender(files.log)
-  (Journal { files, lock, log, extent, seal }, cases)
+  (folder, lock)
 }
 
-fn recover(files: Files, saved: [u8], seal: Seal?) -> (Cases, Extent) {
-  log_format.Replayed { cases, extent } = log_format.replay(saved) catch e {
-    fail OpenError.damaged(e)
+fn find_files(take folder: io.Folder, path: Path) -> Files {
+  log_name = follow_link(folder, path, :log)
+  seal_name = follow_link(folder, path, :seal)
+  Files { folder, log_name, seal_name }
+}
+
+// A Folder follows no link, but the log or the seal may be a link to another file in the folder.
+fn follow_link(folder: io.Folder, folder_path: Path, file: DatabaseFile) -> Text {
+  claim if succeeds and result != file.file_name {
+    any io.Folder.stat(_, asked) returned found { asked == file.file_name and found?.kind is :link }
   }
 
-  if seal is some(last) and last.log_id == extent.id {
+  name = file.file_name
+  if folder.stat(name)?.kind is not :link { return name }
+  (top, target) = (io.real_path(folder_path), io.real_path(file.path_in(folder_path)))
+
+  // Those were looked up by the folder's name, so they only count if it still has that name.
+  has_name =
+    io.stat(folder_path) is some(named) and folder.stat() is some(held) and named.is_same_file(held)
+  if not has_name { fail folder.error(name, :changed) }
+  target.strip_prefix("{top}/") else fail folder.error(name, :denied)
+}
+
+fn read_if_present(folder: io.Folder, name: Str) -> List<u8>? {
+  some(folder.read(name)) catch io.Error { reason: :missing, .. } { none }
+}
+
+fn read_seal(files: Files) -> SealState {
+  found = read_if_present(files.folder, files.seal_name) catch io.Error { reason: :other, .. } {
+    return :unreadable
+  }
+
+  saved = found else return :missing
+  if Seal.decode(saved) is some(seal) { :readable(seal) } else { :unreadable }
+}
+
+fn create(files: Files, path: Path) -> (Cases, Extent) {
+  // An earlier run may have made the folder and died before it was synced.
+  io.sync_parent(path)
+  (Cases.new(), start_log(files, Cases.new()))
+}
+
+// Replays the log, and recovers it unless its seal shows that it's safe to add to.
+fn load(files: Files, saved: [u8], seal: SealState) -> (Cases, Extent) {
+  Replayed { cases, extent } = log_format.replay(saved) catch e { fail OpenError.damaged(e) }
+  if seal is :readable(last) and last.log_id == extent.id {
     if extent.end < last.end { fail OpenError.damaged(:at_byte(extent.end)) }
     if saved.size == last.end and not last.is_broken {
       remove_leftovers(files.folder)
@@ -153,9 +183,14 @@ fn recover(files: Files, saved: [u8], seal: Seal?) -> (Cases, Extent) {
     }
   }
 
-  if extent.end < saved.size { keep_and_report(files.folder, saved[extent.end..]) }
-  fresh = start_log(files, cases)
+  fresh = recover(files, cases, dropped: saved[extent.end..])
   (cases, fresh)
+}
+
+// Replaces a log that isn't safe to add to. `dropped` is whatever followed its last whole commit.
+fn recover(files: Files, cases: Cases, dropped: [u8]) -> Extent {
+  if not dropped.is_empty() { keep_and_report(files.folder, dropped) }
+  start_log(files, cases)
 }
 
 // A killed compaction leaves a file, which would stay until the log is next replaced. The lock
@@ -185,7 +220,7 @@ fn keep_and_report(folder: io.Folder, dropped: [u8]) {
 fn start_log(files: Files, cases: Cases) -> Extent {
   id = Random.bytes(8).le64(0) else panic("8 bytes make a u64")
   log = log_format.snapshot(id, cases)
-  files.folder.save(files.log, log)
+  files.folder.save(files.log_name, log)
   Extent { id, snapshot_end: log.size, end: log.size }
 }
 
@@ -210,17 +245,17 @@ pub fn Journal.append(edit self, writes: [Write]) {
 }
 
 fn Journal.break_seal(edit self) {
-  if @seal is some(seal) and not seal.is_broken {
+  if @seal is :readable(seal) and not seal.is_broken {
     broken = Seal { ..seal, is_broken: true }
-    @files.folder.save(@files.seal, broken.encode())
-    @seal = broken
+    @files.folder.save(@files.seal_name, broken.encode())
+    @seal = :readable(broken)
   }
 }
 
 // Replaces the log with a snapshot. `committed` has to be the result of every commit so far.
 pub fn Journal.compact(edit self, committed: Cases) {
   @extent = start_log(@files, committed)
-  @log = @files.folder.open_appender(@files.log)
+  @log = @files.folder.open_appender(@files.log_name)
 }
 
 // Waiting for the commits to outgrow the snapshot keeps the cost of compaction in proportion to
@@ -233,5 +268,5 @@ pub fn Journal.compact_if_due(edit self, committed: Cases) {
 // Seals the log, which saves the next run from recovering it.
 pub fn Journal.close(take self) {
   seal = Seal { log_id: @extent.id, end: @extent.end }
-  if @seal != seal { @files.folder.save(@files.seal, seal.encode()) }
+  if @seal != :readable(seal) { @files.folder.save(@files.seal_name, seal.encode()) }
 }
