@@ -87,23 +87,15 @@ pub fn open(path: Path, may_create: Bool) -> (Journal, Cases) {
     }
   }
 
-  // Only the log is ever replaced, and there's no other way to change it or a kept file.
+  // Only the log is ever replaced, only leftovers are removed, and nothing is appended. The list of
+  // file operations in main.stet leaves no other way to change the log or a kept file.
   claim before io.Folder.save(_, name, _, _, _) {
     any follow_link(_, _, given) returned log { given.file_name == "cases.log" and name == log }
   }
 
   claim before io.Folder.remove(_, name, _) { name.starts_with(".cases.") }
-  claim never uses files except [
-    files.read,
-    io.make_folders,
-    io.sync_parent,
-    io.Folder.open_to_edit,
-    io.Folder.lock,
-    io.Folder.save,
-    io.Folder.save_new,
-    io.Folder.open_appender,
-    io.Folder.remove,
-  ]
+  claim never uses io.Appender.add
+  claim never uses io.Appender.sync
 
   (folder, lock) = lock_folder(path, may_create)
   files = find_files(folder, path)

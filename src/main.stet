@@ -36,7 +36,8 @@ claim before engine.publish(_, writes) inside Engine.commit {
 // Only a commit appends to the log, and just once.
 claim before Journal.append(_, _) inside Engine.commit { Journal.append never called }
 
-// Only the journal changes files.
+// Who may change files: only the journal. This allows whatever those four functions do, so the
+// next list limits that.
 claim never uses files except [
   files.read,
   journal.open,
@@ -45,11 +46,8 @@ claim never uses files except [
   Journal.close,
 ]
 
-// A command never alters any database but the one that it opened. It opens one folder, and then
-// only makes changes through that handle, since the folder's name may come to mean another.
-claim before io.Folder.open_to_edit(_) { io.Folder.open_to_edit never called }
-claim before io.make_folders(_, _) { io.Folder.open_to_edit never called }
-
+// How they may be changed: once the folder is made, only through a handle to it, since its name
+// may come to mean another.
 claim never uses files except [
   files.read,
   io.make_folders,
@@ -63,6 +61,10 @@ claim never uses files except [
   io.Appender.add,
   io.Appender.sync,
 ]
+
+// There's only one such handle, so a command never alters any database but the one that it opened.
+claim before io.Folder.open_to_edit(_) { io.Folder.open_to_edit never called }
+claim before io.make_folders(_, _) { io.Folder.open_to_edit never called }
 
 // Cases that are copied out of the log go to a file that only its owner can use. The one other way
 // to save them is to replace the log, which keeps its permissions.
