@@ -5,7 +5,7 @@ part engine_terms, engine_lemmas
 import ./cases { Case, Cases, Id, Range, Write }
 import ./change { Change, Outcome }
 import ./draft { Draft }
-import ./grants { Grants, Kind, Lock, TransactionId, in_way_means_holding }
+import ./grants { Grants, Kind, Lock, TransactionId, conflict_means_holding_key }
 import ./locks { Locks, has_no_repeats, someone_can_proceed }
 
 // Why an operation didn't run. `woken` lists the waiters who can now repeat their operations.

@@ -11,9 +11,9 @@ pub proof fn someone_is_running(engine: Engine, id: TransactionId) {
     someone_can_proceed(engine.locks)
     spec wanted = engine.locks.queue[0].lock
     prove every holder: TransactionId {
-      if engine.locks.grants.is_in_way(holder, wanted) { engine.is_open(holder) }
+      if engine.locks.grants.holds_conflicting(holder, wanted) { engine.is_open(holder) }
     } by {
-      in_way_means_holding(engine.locks.grants, holder, wanted)
+      conflict_means_holding_key(engine.locks.grants, holder, wanted)
     }
   }
 }

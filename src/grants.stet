@@ -1,6 +1,9 @@
 // The kinds of lock, when two of them conflict, and who holds which.
 //
 // A lock covers keys and not stored cases, so an empty gap is locked like any other range.
+//
+// Two locks "conflict", and a transaction "blocks" a request if it holds a lock that conflicts with
+// it. The words "clash" and "in the way" are only for cases.
 import ./cases { Case, Id, Range }
 import ./key_set { KeySet }
 
@@ -10,7 +13,7 @@ pub type Kind = read_numbers | write_numbers | read_parcels | write_parcels | ex
 
 // Two transactions may write plain cases to the same parcel, as long as nobody else has searched
 // it. If they're writing the same case, their locks on its number keep them apart.
-pub table clash(a: Kind, b: Kind) -> Bool {
+pub table kinds_conflict(a: Kind, b: Kind) -> Bool {
   :write_numbers     | :read_numbers or :write_numbers      => true
   :read_numbers      | :write_numbers                       => true
   :write_parcels     | :read_parcels or :exclusive_parcels  => true
@@ -19,11 +22,11 @@ pub table clash(a: Kind, b: Kind) -> Bool {
   _                  | _                                    => false
 }
 
-claim every a: Kind, b: Kind { clash(a, b) == clash(b, a) }
+claim every a: Kind, b: Kind { kinds_conflict(a, b) == kinds_conflict(b, a) }
 
 // Searches never hold each other up, and a case number has nothing to do with a parcel's.
 claim every a: Kind, b: Kind {
-  if clash(a, b) {
+  if kinds_conflict(a, b) {
     (a is not :read_numbers | :read_parcels or b is not :read_numbers | :read_parcels)
       and (a is :read_numbers | :write_numbers) == (b is :read_numbers | :write_numbers)
   }
@@ -66,13 +69,13 @@ pub spec fn Lock.covers(self, kind: Kind, key: Int) -> Bool {
 }
 
 pub fn Lock.conflicts_with(self, other: Lock) -> Bool {
-  clash(@kind, other.kind) and @low <= other.high and other.low <= @high
+  kinds_conflict(@kind, other.kind) and @low <= other.high and other.low <= @high
 }
 
 pub type Grants { keys: Map<(TransactionId, Kind), KeySet> }
   // No two transactions ever hold conflicting locks on a key.
   claim every a: TransactionId, b: TransactionId, first: Kind, second: Kind, key: Int {
-    if @holds(a, first, key) and @holds(b, second, key) and clash(first, second) { a == b }
+    if @holds(a, first, key) and @holds(b, second, key) and kinds_conflict(first, second) { a == b }
   }
 
 pub spec fn Grants.holds(self, owner: TransactionId, kind: Kind, key: Int) -> Bool {
@@ -86,28 +89,31 @@ pub spec fn Grants.holds_all(self, owner: TransactionId, lock: Lock) -> Bool {
   }
 }
 
-pub spec fn Grants.is_in_way(self, owner: TransactionId, lock: Lock) -> Bool {
+pub spec fn Grants.holds_conflicting(self, owner: TransactionId, lock: Lock) -> Bool {
   opaque
   any kind: Kind {
-    @keys.get((owner, kind)) is some(keys) and obstructs(kind, keys, lock)
+    @keys.get((owner, kind)) is some(keys) and has_conflicting_key(kind, keys, lock)
   }
 }
 
-// Being in the way of a lock means holding a key of its range, with a kind that clashes.
-pub proof fn in_way_means_holding(grants: Grants, owner: TransactionId, lock: Lock) {
-  claim grants.is_in_way(owner, lock) == any kind: Kind, key: Int {
-    grants.holds(owner, kind, key) and clash(kind, lock.kind) and lock.low <= key <= lock.high
+// Holding a conflicting lock means holding a key of its range, with a kind that conflicts.
+pub proof fn conflict_means_holding_key(grants: Grants, owner: TransactionId, lock: Lock) {
+  claim grants.holds_conflicting(owner, lock) == any kind: Kind, key: Int {
+    grants.holds(owner, kind, key)
+      and kinds_conflict(kind, lock.kind)
+      and lock.low <= key <= lock.high
   }
 }
 
-spec fn obstructs(kind: Kind, keys: KeySet, lock: Lock) -> Bool {
-  clash(kind, lock.kind) and any key: Int { lock.low <= key <= lock.high and keys.has(key) }
+spec fn has_conflicting_key(kind: Kind, keys: KeySet, lock: Lock) -> Bool {
+  kinds_conflict(kind, lock.kind)
+    and any key: Int { lock.low <= key <= lock.high and keys.has(key) }
 }
 
-fn conflicts(kind: Kind, keys: KeySet, lock: Lock) -> Bool {
-  claim result == obstructs(kind, keys, lock)
+fn finds_conflicting_key(kind: Kind, keys: KeySet, lock: Lock) -> Bool {
+  claim result == has_conflicting_key(kind, keys, lock)
 
-  clash(kind, lock.kind) and keys.first_between(lock.low, lock.high) is not none
+  kinds_conflict(kind, lock.kind) and keys.has_any_between(lock.low, lock.high)
 }
 
 pub fn Grants.new() -> Grants {
@@ -118,9 +124,11 @@ pub fn Grants.new() -> Grants {
 
 // Returns true if `owner` holds a lock that conflicts with this one.
 pub fn Grants.blocks(self, owner: TransactionId, lock: Lock) -> Bool {
-  claim result == @is_in_way(owner, lock)
+  claim result == @holds_conflicting(owner, lock)
 
-  Kind.all.any(kind => @keys.get((owner, kind)) is some(keys) and conflicts(kind, keys, lock))
+  Kind.all.any(
+    kind => @keys.get((owner, kind)) is some(keys) and finds_conflicting_key(kind, keys, lock)
+  )
 }
 
 // The number of entries, each of which is one transaction's locks of one kind.
@@ -131,13 +139,13 @@ pub fn Grants.size(self) -> Size { @keys.size }
 pub fn Grants.blocks_at(self, at: Int, asker: TransactionId, lock: Lock) -> Bool {
   if not (0 <= at < @keys.size) { return false }
   (owner, kind) = @keys.key_at(at)
-  owner != asker and conflicts(kind, @keys.value_at(at), lock)
+  owner != asker and finds_conflicting_key(kind, @keys.value_at(at), lock)
 }
 
 // Returns the other transactions that hold a conflicting lock. One may be listed twice.
 pub fn Grants.blockers(self, asker: TransactionId, lock: Lock) -> List<TransactionId> {
   claim every owner: TransactionId {
-    result.has(owner) == (owner != asker and @is_in_way(owner, lock))
+    result.has(owner) == (owner != asker and @holds_conflicting(owner, lock))
   }
 
   var found = List<TransactionId>()
@@ -147,18 +155,21 @@ pub fn Grants.blockers(self, asker: TransactionId, lock: Lock) -> List<Transacti
         == (other != asker and any done: Kind {
           not _rest.has((other, done))
             and @keys.get((other, done)) is some(held)
-            and obstructs(done, held, lock)
+            and has_conflicting_key(done, held, lock)
         })
     }
 
-    if owner != asker and conflicts(kind, keys, lock) { found.push(owner) }
+    if owner != asker and finds_conflicting_key(kind, keys, lock) { found.push(owner) }
   }
 
   found
 }
 
 pub fn Grants.grant(edit self, asker: TransactionId, lock: Lock) {
-  proved require every owner: TransactionId { owner == asker or not @is_in_way(owner, lock) }
+  proved require every owner: TransactionId {
+    owner == asker or not @holds_conflicting(owner, lock)
+  }
+
   claim every owner: TransactionId, kind: Kind, key: Int {
     @holds(owner, kind, key)
       == ((old self).holds(owner, kind, key)
@@ -166,16 +177,17 @@ pub fn Grants.grant(edit self, asker: TransactionId, lock: Lock) {
   }
 
   claim every owner: TransactionId, wanted: Lock {
-    @is_in_way(owner, wanted)
-      == ((old self).is_in_way(owner, wanted) or (owner == asker and lock.conflicts_with(wanted)))
+    @holds_conflicting(owner, wanted)
+      == ((old self).holds_conflicting(owner, wanted)
+        or (owner == asker and lock.conflicts_with(wanted)))
   }
 
   @keys.get_or_insert((asker, lock.kind), KeySet.new()).add(lock.low, lock.high)
   prove every wanted: Lock {
-    if lock.conflicts_with(wanted) { @is_in_way(asker, wanted) }
+    if lock.conflicts_with(wanted) { @holds_conflicting(asker, wanted) }
   } by {
     prove @keys[(asker, lock.kind)].has(max(lock.low, wanted.low))
-    prove obstructs(lock.kind, @keys[(asker, lock.kind)], wanted)
+    prove has_conflicting_key(lock.kind, @keys[(asker, lock.kind)], wanted)
   }
 }
 
@@ -185,7 +197,8 @@ pub fn Grants.release_all(edit self, ended: TransactionId) {
   }
 
   claim every owner: TransactionId, wanted: Lock {
-    @is_in_way(owner, wanted) == (owner != ended and (old self).is_in_way(owner, wanted))
+    @holds_conflicting(owner, wanted)
+      == (owner != ended and (old self).holds_conflicting(owner, wanted))
   }
 
   for at, kind in Kind.all {

@@ -22,19 +22,15 @@ pub fn KeySet.new() -> KeySet {
   KeySet { runs: sorted.SortedMap.new() }
 }
 
-// Returns the least key of the set from `low` to `high`.
-pub fn KeySet.first_between(self, low: Int, high: Int) -> Int? {
+// Returns true if the set has a key from `low` to `high`.
+pub fn KeySet.has_any_between(self, low: Int, high: Int) -> Bool {
   require low <= high
-  claim if result is some(key) { low <= key <= high and @has(key) }
-  claim if result is none {
-    every key: Int {
-      if low <= key <= high { not @has(key) }
-    }
-  }
+  claim result == any key: Int { low <= key <= high and @has(key) }
 
   var later = @runs.iter().at_least(low)
-  run = try later.next()
-  if run.value <= high { max(run.value, low) } else { none }
+  run = later.next() else return false
+  prove if run.value <= high { @has(max(run.value, low)) }
+  run.value <= high
 }
 
 // Adds the keys from `low` to `high`.

@@ -8,15 +8,16 @@ test "a key set agrees with a plain set" (added: List<(Small, Small)>, a: Small,
   }
 
   (low, high) = (min(a, b), max(a, b))
-  expect keys.first_between(low, high) == model.keys().filter(key => low <= key <= high).min()
+  expect keys.has_any_between(low, high) == model.any(key => low <= key <= high)
+  for key in low..=high { expect keys.has_any_between(key, key) == model.has(key) }
 }
 
 test "a wide range swallows the runs inside it" {
   var keys = KeySet.new()
   for key in 0..10 { keys.add(key * 3, key * 3 + 1) }
-  expect keys.first_between(5, 5) is none
+  expect not keys.has_any_between(5, 5)
 
   keys.add(1, Int.max_value())
   expect keys.runs.size == 1
-  expect keys.first_between(0, 0) == 0 and keys.first_between(5, 5) == 5
+  expect keys.has_any_between(0, 0) and keys.has_any_between(5, 5)
 }

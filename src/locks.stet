@@ -25,7 +25,7 @@ pub type Locks {
   claim all_held_up(@grants, @queue)
 
 spec fn may_precede(grants: Grants, first: Waiter, second: Waiter) -> Bool {
-  first.owner != second.owner and not grants.is_in_way(second.owner, first.lock)
+  first.owner != second.owner and not grants.holds_conflicting(second.owner, first.lock)
 }
 
 spec fn is_in_order(grants: Grants, queue: [Waiter]) -> Bool {
@@ -37,7 +37,7 @@ spec fn is_in_order(grants: Grants, queue: [Waiter]) -> Bool {
 spec fn is_held_up(grants: Grants, ahead: [Waiter], waiter: Waiter) -> Bool {
   (any earlier in ahead { earlier.lock.conflicts_with(waiter.lock) })
     or (any owner: TransactionId {
-      owner != waiter.owner and grants.is_in_way(owner, waiter.lock)
+      owner != waiter.owner and grants.holds_conflicting(owner, waiter.lock)
     })
 }
 
@@ -56,8 +56,8 @@ spec fn depends_on(grants: Grants, queue: [Waiter], at: Int, holder: Transaction
   decreases max(at, 0)
 
   0 <= at < queue.size
-    and (grants.is_in_way(holder, queue[at].lock) or any earlier in 0..at {
-      (grants.is_in_way(queue[earlier].owner, queue[at].lock)
+    and (grants.holds_conflicting(holder, queue[at].lock) or any earlier in 0..at {
+      (grants.holds_conflicting(queue[earlier].owner, queue[at].lock)
           or queue[earlier].lock.conflicts_with(queue[at].lock))
         and depends_on(grants, queue, earlier, holder)
     })
@@ -70,7 +70,7 @@ pub spec fn Locks.closes_cycle(
   lock: Lock,
   rival: TransactionId,
 ) -> Bool {
-  @grants.is_in_way(rival, lock) and any at in 0..@queue.size {
+  @grants.holds_conflicting(rival, lock) and any at in 0..@queue.size {
     @queue[at].owner == rival and depends_on(@grants, @queue, at, asker)
   }
 }
@@ -110,11 +110,11 @@ pub proof fn someone_can_proceed(locks: Locks) {
 
   spec first = locks.queue[0]
   claim any holder: TransactionId {
-    holder != first.owner and locks.grants.is_in_way(holder, first.lock)
+    holder != first.owner and locks.grants.holds_conflicting(holder, first.lock)
   }
 
   claim every holder: TransactionId {
-    if holder != first.owner and locks.grants.is_in_way(holder, first.lock) {
+    if holder != first.owner and locks.grants.holds_conflicting(holder, first.lock) {
       not locks.is_waiting(holder)
     }
   }
@@ -122,10 +122,10 @@ pub proof fn someone_can_proceed(locks: Locks) {
 
 proof fn held_lock_is_uncontested(held: Grants, owner: TransactionId, lock: Lock) {
   require held.holds_all(owner, lock)
-  claim every other: TransactionId { other == owner or not held.is_in_way(other, lock) }
+  claim every other: TransactionId { other == owner or not held.holds_conflicting(other, lock) }
 
   claim every wanted: Lock {
-    if wanted.conflicts_with(lock) { held.is_in_way(owner, wanted) }
+    if wanted.conflicts_with(lock) { held.holds_conflicting(owner, wanted) }
   } by {
     prove held.holds(owner, lock.kind, max(lock.low, wanted.low))
   }
@@ -173,7 +173,7 @@ pub fn Locks.request(edit self, asker: TransactionId, lock: Lock) -> Answer {
   // A request only passes those who are waiting for its transaction anyway.
   claim (result is :granted)
     == ((every holder: TransactionId {
-      holder == asker or not (old @grants).is_in_way(holder, lock)
+      holder == asker or not (old @grants).holds_conflicting(holder, lock)
     }) and every at in 0..(old @queue).size { not (old self).has_priority(at, asker, lock) })
 
   claim keeps_turns(old @queue, @queue)
@@ -190,7 +190,7 @@ pub fn Locks.request(edit self, asker: TransactionId, lock: Lock) -> Answer {
   }
 
   holders = @grants.blockers(asker, lock)
-  prove holders.is_empty() or (holders[0] != asker and @grants.is_in_way(holders[0], lock))
+  prove holders.is_empty() or (holders[0] != asker and @grants.holds_conflicting(holders[0], lock))
 
   // Splitting a long queue is costly, and isn't needed to pass those who wait for the asker itself.
   if holders.is_empty()
@@ -226,7 +226,7 @@ fn split_around(
   claim all_held_up(grants, result.0)
   claim every j in 0..result.1.size { is_held_up(grants, result.0 + result.1[..j], result.1[j]) }
   claim is_in_order(grants, result.0) and is_in_order(grants, result.1)
-  claim every a in result.0 { not grants.is_in_way(asker, a.lock) }
+  claim every a in result.0 { not grants.holds_conflicting(asker, a.lock) }
   claim every a in result.0 {
     every b in result.1 { may_precede(grants, a, b) }
   }
@@ -252,7 +252,7 @@ fn split_around(
 
     // In a chain of waits, the link is the latest waiter, so look from the end.
     if grants.blocks(asker, waiter.lock)
-        or behind.find_last_where(it => holds_up(grants, it, waiter)) is not none {
+        or behind.find_last_where(it => waiter.waits_for(it, grants)) is not none {
       behind.push(waiter)
     } else {
       ahead.push(waiter)
@@ -262,8 +262,9 @@ fn split_around(
   (ahead, behind)
 }
 
-fn holds_up(grants: Grants, earlier: Waiter, later: Waiter) -> Bool {
-  earlier.lock.conflicts_with(later.lock) or grants.blocks(earlier.owner, later.lock)
+// It's either in line behind the earlier waiter, or needs a lock of theirs.
+fn Waiter.waits_for(self, earlier: Waiter, grants: Grants) -> Bool {
+  earlier.lock.conflicts_with(@lock) or grants.blocks(earlier.owner, @lock)
 }
 
 // Drops a transaction's locks and its request. Returns the waiters who got their locks as a result.
@@ -313,7 +314,7 @@ pub fn Locks.release(edit self, ended: TransactionId) -> List<TransactionId> {
 
     invariant every w in waiters[..at] {
       w.owner == ended or @queue.has(w) or every wanted: Lock {
-        if w.lock.conflicts_with(wanted) { @grants.is_in_way(w.owner, wanted) }
+        if w.lock.conflicts_with(wanted) { @grants.holds_conflicting(w.owner, wanted) }
       }
     }
 
