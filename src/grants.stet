@@ -6,6 +6,7 @@
 // it. The words "clash" and "in the way" are only for cases.
 import ./cases { Case, Id, Range }
 import ./key_set { KeySet }
+import ./outward { find_outward }
 
 pub type TransactionId = Int
 
@@ -131,15 +132,25 @@ pub fn Grants.blocks(self, owner: TransactionId, lock: Lock) -> Bool {
   )
 }
 
-// The number of entries, each of which is one transaction's locks of one kind.
-pub fn Grants.size(self) -> Size { @keys.size }
+// Where a lock was found, so that a later search can start there. It's only a hint.
+pub type Bookmark { at: Size }
 
-// Returns true if there's an entry at this position, and it's another's and conflicts with the
-// lock.
-pub fn Grants.blocks_at(self, at: Int, asker: TransactionId, lock: Lock) -> Bool {
-  if not (0 <= at < @keys.size) { return false }
-  (owner, kind) = @keys.key_at(at)
-  owner != asker and finds_conflicting_key(kind, @keys.value_at(at), lock)
+// Looks for another transaction's lock that conflicts with this one, outward from a bookmark.
+pub fn Grants.find_conflicting(
+  self,
+  asker: TransactionId,
+  lock: Lock,
+  near: Bookmark?,
+) -> Bookmark? {
+  claim (result is not none)
+    == any owner: TransactionId { owner != asker and @holds_conflicting(owner, lock) }
+
+  found = try find_outward(@keys.size, near?.at else 0, at => {
+    (owner, kind) = @keys.key_at(at)
+    owner != asker and finds_conflicting_key(kind, @keys.value_at(at), lock)
+  })
+
+  Bookmark { at: found }
 }
 
 // Returns the other transactions that hold a conflicting lock. One may be listed twice.

@@ -2,7 +2,8 @@
 //
 // There's one queue for all waiters, in an order in which nobody waits for anyone behind them. So
 // waits can't form a cycle, and a request that has no place in that order is a deadlock.
-import ./grants { Grants, Kind, Lock, TransactionId }
+import ./grants { Bookmark, Grants, Kind, Lock, TransactionId }
+import ./outward { find_outward }
 
 pub data Waiter { owner: TransactionId, lock: Lock }
 
@@ -11,13 +12,13 @@ pub type Answer =
   | waits(List<TransactionId>)  // For the lock's holders, or if it has none, for earlier waiters.
   | deadlock(TransactionId)     // This holder is waiting for the asker, perhaps through others.
 
-// Where a lock or a request is kept. From 0 up it's in the grants, and from -1 down, in the queue.
-type Place = Int
+// Where a waiter found something that it conflicts with: an earlier request, or a lock that's held.
+type Conflict = in_queue(Size) | in_grants(Bookmark)
 
 pub type Locks {
   pub readonly grants: Grants,
   pub readonly queue: List<Waiter>,
-  last_obstacles: Map<TransactionId, Place>,  // Only hints, so no rule depends on them.
+  last_conflicts: Map<TransactionId, Conflict>,  // Only hints, so no rule depends on them.
 }
   // Nobody waits for a transaction that's behind them.
   claim is_in_order(@grants, @queue)
@@ -132,7 +133,7 @@ proof fn held_lock_is_uncontested(held: Grants, owner: TransactionId, lock: Lock
 }
 
 pub fn Locks.new() -> Locks {
-  Locks { grants: Grants.new(), queue: [], last_obstacles: Map() }
+  Locks { grants: Grants.new(), queue: [], last_conflicts: Map() }
 }
 
 pub fn Locks.is_waiting(self, id: TransactionId) -> Bool { @queue.any(it => it.owner == id) }
@@ -306,7 +307,7 @@ pub fn Locks.release(edit self, ended: TransactionId) -> List<TransactionId> {
 
   waiters = replace(edit @queue, [])
   @grants.release_all(ended)
-  _ = @last_obstacles.swap_remove(ended)
+  _ = @last_conflicts.swap_remove(ended)
 
   var woken = List<TransactionId>()
   for at, waiter in waiters {
@@ -338,42 +339,34 @@ pub fn Locks.release(edit self, ended: TransactionId) -> List<TransactionId> {
     }
 
     if waiter.owner == ended { continue }
-    if is_free(@grants, @queue, waiter, edit @last_obstacles.get_or_insert(waiter.owner, 0)) {
+    edit last_conflict = @last_conflicts.get_or_insert(waiter.owner, :in_queue(0))
+    if find_conflict(@grants, @queue, waiter, last_conflict) is some(conflict) {
+      last_conflict = conflict
+      @queue.push(waiter)
+    } else {
       @grants.grant(waiter.owner, waiter.lock)
       woken.push(waiter.owner)
-    } else {
-      @queue.push(waiter)
     }
   }
 
   woken
 }
 
-// Searches outward from the waiter's last obstacle, which is usually still there. So over its whole
+// Searches outward from the waiter's last conflict, which is usually still there. So over its whole
 // wait, a waiter goes past each lock and request just a few times, in whatever order they end.
-fn is_free(grants: Grants, ahead: [Waiter], waiter: Waiter, edit last_obstacle: Place) -> Bool {
-  claim result == not is_held_up(grants, ahead, waiter)
+fn find_conflict(grants: Grants, ahead: [Waiter], waiter: Waiter, last: Conflict) -> Conflict? {
+  claim (result is not none) == is_held_up(grants, ahead, waiter)
 
-  start = last_obstacle.clamp(-ahead.size, grants.size())
-  for distance in 0..max(grants.size() - start, start + ahead.size) {
-    invariant every place in start - distance..start + distance {
-      not is_obstacle(grants, ahead, waiter, place)
-    }
-
-    for place in [start + distance, start - distance - 1] {
-      if is_obstacle(grants, ahead, waiter, place) {
-        last_obstacle = place
-        return false
-      }
-    }
+  match last {
+    :in_queue(at) => find_in_queue(ahead, waiter, at) else find_in_grants(grants, waiter, none)
+    :in_grants(near) => find_in_grants(grants, waiter, near) else find_in_queue(ahead, waiter, 0)
   }
-
-  prove every at in 0..ahead.size { not is_obstacle(grants, ahead, waiter, -1 - at) }
-  prove every at in 0..grants.size() { not is_obstacle(grants, ahead, waiter, at) }
-  true
 }
 
-fn is_obstacle(grants: Grants, ahead: [Waiter], waiter: Waiter, place: Place) -> Bool {
-  if place >= 0 { return grants.blocks_at(place, waiter.owner, waiter.lock) }
-  ahead.get(-1 - place) is some(earlier) and earlier.lock.conflicts_with(waiter.lock)
+fn find_in_queue(ahead: [Waiter], waiter: Waiter, near: Size) -> Conflict? {
+  :in_queue(try find_outward(ahead.size, near, at => ahead[at].lock.conflicts_with(waiter.lock)))
+}
+
+fn find_in_grants(grants: Grants, waiter: Waiter, near: Bookmark?) -> Conflict? {
+  :in_grants(try grants.find_conflicting(waiter.owner, waiter.lock, near))
 }
