@@ -1,19 +1,18 @@
+import ./sample_cases { open_case }
+
 type Small = Int where 0 <= it <= 5
 type Parcel = Int where 0 <= it <= 20
 type Step = put(number: Small, a: Parcel, b: Parcel) | remove(Small)
-
-fn open_case(number: Id, a: Id, b: Id) -> Case {
-  Case { number, run: ParcelRun { first: min(a, b), last: max(a, b) }, status: :open, title: "" }
-}
 
 test "searches agree with a plain list" (steps: List<Step>, index: Index, a: Parcel, b: Parcel) {
   var cases = Cases.new(), model = List<Case>()
   for step in steps {
     match step {
       :put(number, one_end, other_end) => {
-        cases.apply(:put(open_case(number, one_end, other_end)))
+        added = open_case(number, min(one_end, other_end), max(one_end, other_end))
+        cases.apply(:put(added))
         model.retain(case => case.number != number)
-        model.push(open_case(number, one_end, other_end))
+        model.push(added)
       }
       :remove(number) => {
         cases.apply(:remove(number))
@@ -38,9 +37,9 @@ test "searches agree with a plain list" (steps: List<Step>, index: Index, a: Par
 test "the least and the greatest keys are found" {
   var cases = Cases.new()
   for key in [Id(0), Int.max_value()] {
-    cases.apply(:put(open_case(key, key, key)))
+    cases.apply(:put(open_case(key, key)))
     for index in Index.all {
-      expect cases.search(Range { index, low: key, high: key }) == [open_case(key, key, key)]
+      expect cases.search(Range { index, low: key, high: key }) == [open_case(key, key)]
     }
   }
 }

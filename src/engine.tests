@@ -1,11 +1,8 @@
 import ./cases { ParcelRun }
 import ./change { Field }
+import ./sample_cases { open_case }
 
 type DiskDown {}
-
-fn open_case(number: Id, parcel: Id) -> Case {
-  Case { number, run: ParcelRun.single(parcel), status: :open, title: "" }
-}
 
 fn move_to(first: Id, last: Id) -> Field { :run(ParcelRun { first, last }) }
 

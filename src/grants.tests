@@ -1,10 +1,9 @@
-import ./cases { ParcelRun, Status }
+import ./cases { Status }
+import ./sample_cases { open_case }
 
 fn parcels(low: Id, high: Id) -> Lock { Lock.to_read(Range { index: :parcel, low, high }) }
 
-fn on_parcel(parcel: Id) -> Lock {
-  Lock.on_run(Case { number: 7, run: ParcelRun.single(parcel), status: :open, title: "" })
-}
+fn on_parcel(parcel: Id) -> Lock { Lock.on_run(open_case(7, parcel)) }
 
 test "a search keeps writers out of its range, ends included, and nowhere else" {
   var grants = Grants.new()
@@ -28,9 +27,7 @@ test "writers share a parcel, but not a case number" {
 }
 
 test "the lock for an exclusive case shares its parcels with no other lock" {
-  run = ParcelRun { first: 10, last: 20 }
-  lock =
-    Lock.on_run(Case { number: 7, run, is_exclusive: true, status: each(Status.all), title: "" })
+  lock = Lock.on_run(Case { ..open_case(7, 10, 20), is_exclusive: true, status: each(Status.all) })
   var grants = Grants.new()
   grants.grant(1, lock)
   expect [lock, on_parcel(10), parcels(20, 30)].all(it => grants.blocks(1, it))

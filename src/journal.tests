@@ -1,13 +1,10 @@
 import file_details
 import system { FakeDisk }
 import unix { FakeStderr }
-import ./cases { Case, Id, ParcelRun, Range }
+import ./cases { Case, Id, Range }
+import ./sample_cases { open_case, put }
 
 with Fs, Disk, FileInfo, FileControl = FakeDisk.new(), Stderr = FakeStderr.new()
-
-fn put(number: Id) -> Write {
-  :put(Case { number, run: ParcelRun.single(9), status: :open, title: "" })
-}
 
 // Opens the database, makes these commits, and closes it.
 fn commit_all(commits: List<List<Write>>) {
@@ -281,7 +278,7 @@ test "a large log isn't compacted again until its commits outgrow its snapshot" 
   var compacted_after = List<Int>()
   title = "x".repeat(min_bytes_to_compact * 3 / 5)
   for number in 1..=6 {
-    writes: List<Write> = [:put(Case { number, run: ParcelRun.single(9), status: :open, title })]
+    writes: List<Write> = [put(number, title)]
     cases.apply_all(writes)
     journal.append(writes)
     journal.compact_if_due(cases)
@@ -329,13 +326,7 @@ test "any mix of commits, compactions and crashes keeps just what it should" (ru
         }
 
         serial += 1
-        case = Case {
-          number: added,
-          run: ParcelRun.single(serial),
-          status: :open,
-          title: "x".repeat(700),
-        }
-
+        case = Case { ..open_case(added, serial), title: "x".repeat(700) }
         writes: List<Write> = [:remove(removed), :put(case)]
         cases.apply_all(writes)
         possible.push(parcels_of(cases))

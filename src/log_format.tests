@@ -1,8 +1,5 @@
-import ./cases { Case, Id, ParcelRun, Range }
-
-fn put(number: Id) -> Write {
-  :put(Case { number, run: ParcelRun.single(9), status: :open, title: "Café" })
-}
+import ./cases { Case, Range }
+import ./sample_cases { put }
 
 fn all_of(cases: Cases) -> List<Case> {
   cases.search(Range { index: :number, low: 0, high: Int.max_value() })

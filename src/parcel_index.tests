@@ -1,6 +1,4 @@
-fn case_on(first: Id, last: Id) -> Case {
-  Case { number: 7, run: ParcelRun { first, last }, status: :open, title: "" }
-}
+import ./sample_cases { open_case }
 
 fn ParcelIndex.on(self, run: ParcelRun) -> List<Int> { @find(run, Standing.all) }
 
@@ -9,7 +7,7 @@ test "a run of any width is found on its own parcels, and not on those beside it
   first = each(0, 100, Int.max_value() - span)
   last = first + span
   var index = ParcelIndex.new()
-  index.add(case_on(first, last))
+  index.add(open_case(7, first, last))
 
   for parcel in [first, first + span / 2, last - span / 2, last] {
     expect index.on(ParcelRun.single(parcel)).has(7)
@@ -23,12 +21,12 @@ test "a run of any width is found on its own parcels, and not on those beside it
     expect index.on(ParcelRun { first: last + 1, last: Int.max_value() }).is_empty()
   }
 
-  index.remove(case_on(first, last))
+  index.remove(open_case(7, first, last))
   expect index.on(ParcelRun { first, last }).is_empty()
 }
 
 test "the widest run is found on either side of its middle" {
   var index = ParcelIndex.new()
-  index.add(case_on(0, Int.max_value()))
+  index.add(open_case(7, 0, Int.max_value()))
   expect index.on(ParcelRun.single(each(0, (1 << 62) - 1, 1 << 62, Int.max_value()))) == [7]
 }

@@ -1,7 +1,9 @@
+import ./sample_cases { open_case }
+
 fn action_of(line: Str) -> Action? { parse(line)?.action }
 
 fn add_titled(title: Str, is_exclusive: Bool = false) -> Action {
-  :change(:add(Case { number: 7, run: ParcelRun.single(12), is_exclusive, status: :open, title }))
+  :change(:add(Case { ..open_case(7, 12), is_exclusive, title }))
 }
 
 test action_of {
