@@ -1,6 +1,9 @@
 // A plain model of who proceeds, waits or loses a deadlock, written from NOTES.md. It keeps a graph
 // of who waits for whom, and shares no code with the lock manager.
+import ./cases { Case, Id, Range }
 import ./grants { Kind, Lock }
+import ./script { Action }
+import ./serial_model { change_alone }
 
 data Request { owner: Text, lock: Lock, in_line_behind: List<Text> }
 
@@ -75,4 +78,27 @@ fn LockModel.first_unblocked(self) -> Request? {
 fn LockModel.leave_line(edit self, owner: Str) {
   @waiting.retain(it => it.owner != owner)
   for edit other in @waiting { other.in_line_behind.retain(it => it != owner) }
+}
+
+fn one_key(kind: Kind, key: Id) -> Lock { Lock { kind, low: key, high: key } }
+
+// The locks that NOTES.md gives an action, in turn, if its transaction sees these cases.
+pub fn locks_for(action: Action, view: [Case]) -> List<Lock> {
+  match action {
+    :begin | :revert(_) | :commit | :abort => []
+    :search(Range { index: :number, low, high }) => [Lock { kind: :read_numbers, low, high }]
+    :search(Range { index: :parcel, low, high }) => [Lock { kind: :read_parcels, low, high }]
+    :change(change) => {
+      // Other cases are left out, since a step takes its locks whether or not any is in its way.
+      before = view.filter(it => it.number == change.number())
+      var after = copy before, locks: List<Lock> = [one_key(:write_numbers, change.number())]
+      if change_alone(edit after, change) != :changed(:done) { return locks }
+      for case in before + after {
+        kind: Kind = if case.is_exclusive { :exclusive_parcels } else { :write_parcels }
+        locks.push(Lock { kind, low: case.run.first, high: case.run.last })
+      }
+
+      locks
+    }
+  }
 }

@@ -1,9 +1,8 @@
 import random
 import ./cases { Id, ParcelRun, Range, Status }
-import ./change { Change }
-import ./grants { Kind, Lock }
-import ./lock_model { LockModel, Verdict }
+import ./lock_model { LockModel, Verdict, locks_for }
 import ./script { Action }
+import ./serial_model { Alone }
 import ./transcript
 
 // Runs a script on an empty database, and returns what the command would print.
@@ -343,82 +342,6 @@ test "a revert that would clash is refused, keeps the changes, and works once th
     """)
 }
 
-fn touching(stored: [Case], low: Id, high: Id) -> List<Case> {
-  found = stored.filter(it => max(low, it.run.first) <= min(high, it.run.last))
-  found.sorted_by(it => (it.run.first, it.number))
-}
-
-// Stores a case in place of any with its number, unless it would be in a clash.
-fn put_alone(edit stored: List<Case>, case: Case) -> Event {
-  others = stored.filter(it => it.number != case.number)
-  clashes = touching(others, case.run.first, case.run.last).filter(it => {
-    it.status is :open and case.status is :open and (it.is_exclusive or case.is_exclusive)
-  })
-
-  if not clashes.is_empty() { return :changed(:in_the_way(clashes)) }
-  stored = others + [case]
-  :changed(:done)
-}
-
-fn change_alone(edit stored: List<Case>, change: Change) -> Event {
-  match change {
-    :add(case) => {
-      if stored.any(it => it.number == case.number) { return :changed(:already_exists) }
-      put_alone(edit stored, case)
-    }
-    :delete(number) => {
-      at = stored.find_where(it => it.number == number) else return :changed(:no_such_case)
-      _ = stored.remove(at)
-      :changed(:done)
-    }
-    :amend(number, field) => {
-      at = stored.find_where(it => it.number == number) else return :changed(:no_such_case)
-      var case = copy stored[at]
-      match field {
-        :run(run) => case.run = run
-        :status(status) => case.status = status
-        :title(title) => case.title = title
-      }
-
-      put_alone(edit stored, case)
-    }
-  }
-}
-
-// The model: one transaction at a time, on a plain list, with no locks.
-data Alone { committed: List<Case>, view: List<Case>, changed: List<Id> }
-
-fn Alone.new(committed: List<Case>) -> Alone { Alone { committed, view: committed, changed: [] } }
-
-fn Alone.run(edit self, action: Action) -> Event {
-  match action {
-    :begin => :began
-    :commit => :committed
-    :abort => :aborted
-    :search(Range { index: :number, low, high }) =>
-      :found(@view.filter(it => low <= it.number <= high).sorted_by(it => it.number))
-    :search(Range { index: :parcel, low, high }) => :found(touching(@view, low, high))
-    :change(change) => {
-      event = change_alone(edit @view, change)
-      if event is :changed(:done) { @changed.push(change.number()) }
-      event
-    }
-    :revert(number) => {
-      if not @changed.has(number) { return :changed(:nothing_to_revert) }
-      event = match @committed.first_where(it => it.number == number) {
-        some(case) => put_alone(edit @view, case)
-        none => {
-          @view.retain(it => it.number != number)
-          Event.changed(:done)
-        }
-      }
-
-      if event is :changed(:done) { @changed.retain(it => it != number) }
-      event
-    }
-  }
-}
-
 // Picks an action whose case numbers and parcels are from `base` to `base + 7`.
 fn random_action(edit rng: random.Rng, base: Id) -> Action {
   (a, b) = (base + rng.below(8), base + rng.below(8))
@@ -544,29 +467,6 @@ test "every result matches running the transactions alone, in commit order" (
   everything = Range { index: :number, low: 0, high: 99 }
   expect run.saved.search(everything) == stored.sorted_by(it => it.number)
   expect run.in_memory.search(everything) == run.saved.search(everything)
-}
-
-fn one_key(kind: Kind, key: Id) -> Lock { Lock { kind, low: key, high: key } }
-
-// The locks that NOTES.md gives an action, in turn, if its transaction sees these cases.
-fn locks_for(action: Action, view: [Case]) -> List<Lock> {
-  match action {
-    :begin | :revert(_) | :commit | :abort => []
-    :search(Range { index: :number, low, high }) => [Lock { kind: :read_numbers, low, high }]
-    :search(Range { index: :parcel, low, high }) => [Lock { kind: :read_parcels, low, high }]
-    :change(change) => {
-      // Other cases are left out, since a step takes its locks whether or not any is in its way.
-      before = view.filter(it => it.number == change.number())
-      var after = copy before, locks: List<Lock> = [one_key(:write_numbers, change.number())]
-      if change_alone(edit after, change) != :changed(:done) { return locks }
-      for case in before + after {
-        kind: Kind = if case.is_exclusive { :exclusive_parcels } else { :write_parcels }
-        locks.push(Lock { kind, low: case.run.first, high: case.run.last })
-      }
-
-      locks
-    }
-  }
 }
 
 test "clerks wait and lose deadlocks just when a graph of waits says so" (
