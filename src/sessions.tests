@@ -5,20 +5,36 @@ import ./script { Action }
 import ./serial_model { Alone }
 import ./transcript
 
-// Runs a script on an empty database, and returns what the command would print.
-fn play(steps: Str) -> Text {
-  var sessions = Sessions.new(Cases.new()), out = List<Text>()
-  for line in steps.lines() {
-    step = script.parse(line) else continue
-    sessions.submit(step, _ => {}, (done, event) => out.append(transcript.lines(done, event)))
+// What came of some steps: every report, and the cases as they were saved and as they're held.
+pub data Run { steps: List<Step>, events: List<(Step, Event)>, saved: Cases, in_memory: Cases }
+
+// Plays the steps on an empty database, and then ends the script.
+pub fn play(take steps: List<Step>) -> Run {
+  var sessions = Sessions.new(Cases.new()), saved = Cases.new(), events = List<(Step, Event)>()
+  for step in steps {
+    sessions.submit(
+      step,
+      writes => for write in writes { saved.apply(write) },
+      (done, event) => events.push((done, event)),
+    )
   }
 
-  sessions.finish(_ => {}, (done, event) => out.append(transcript.lines(done, event)))
-  out.join("\n")
+  sessions.finish(
+    writes => for write in writes { saved.apply(write) },
+    (done, event) => events.push((done, event)),
+  )
+
+  Run { steps, events, saved, in_memory: sessions.engine.committed }
 }
 
+pub fn play_script(text: Str) -> Run { play(text.lines().filter_map(line => script.parse(line))) }
+
 // Plays the steps in a transcript, and expects just that transcript.
-fn expect_transcript(expected: Str) { expect play(transcript.script_of(expected)) == expected }
+fn expect_transcript(expected: Str) {
+  run = play_script(transcript.script_of(expected))
+  expect run.events.flat_map(((step, event)) => transcript.lines(step, event)).join("\n")
+    == expected
+}
 
 test "a waiting clerk's steps queue, and run when the lock is free" {
   expect_transcript("""
@@ -122,9 +138,9 @@ test "at the end of the script, the oldest idle transaction aborts first" {
 }
 
 test "a clerk's steps have to be between a begin and its end" {
-  expect play("ann read 1") fails OrderError.not_begun
-  expect play("ann begin\nann abort\nann commit") fails OrderError.not_begun
-  expect play("ann begin\nann begin") fails OrderError.already_begun
+  expect play_script("ann read 1") fails OrderError.not_begun
+  expect play_script("ann begin\nann abort\nann commit") fails OrderError.not_begun
+  expect play_script("ann begin\nann begin") fails OrderError.already_begun
 }
 
 test "a move locks the old run and then the new one, and not the parcels between" {
@@ -367,8 +383,6 @@ fn random_action(edit rng: random.Rng, base: Id) -> Action {
   }
 }
 
-data Run { steps: List<Step>, events: List<(Step, Event)>, saved: Cases, in_memory: Cases }
-
 // Plays 120 random steps. Clerk n works on the keys from `n * spacing` on.
 fn random_run(seed: Int, clerks: Int, spacing: Id) -> Run {
   var rng = random.new(seed), steps = List<Step>(), is_begun = List.filled(clerks, false)
@@ -379,7 +393,7 @@ fn random_run(seed: Int, clerks: Int, spacing: Id) -> Run {
     steps.push(Step { clerk: "clerk{n}", action, text: "{line}" })
   }
 
-  run_steps(steps)
+  play(steps)
 }
 
 // Commits five exclusive cases side by side, so that there's land to vacate and fill.
@@ -416,7 +430,7 @@ fn reverting_run(seed: Int, clerks: Int, spacing: Id) -> Run {
     steps.push(Step { clerk: "clerk{n}", action, text: "{line}" })
   }
 
-  run_steps(steps)
+  play(steps)
 }
 
 fn each_kind_of_run(seed: Int, clerks: Int, spacing: Id) -> Run {
@@ -425,24 +439,6 @@ fn each_kind_of_run(seed: Int, clerks: Int, spacing: Id) -> Run {
   } else {
     random_run(seed, clerks, spacing)
   }
-}
-
-fn run_steps(take steps: List<Step>) -> Run {
-  var sessions = Sessions.new(Cases.new()), saved = Cases.new(), events = List<(Step, Event)>()
-  for step in steps {
-    sessions.submit(
-      step,
-      writes => for write in writes { saved.apply(write) },
-      (done, event) => events.push((done, event)),
-    )
-  }
-
-  sessions.finish(
-    writes => for write in writes { saved.apply(write) },
-    (done, event) => events.push((done, event)),
-  )
-
-  Run { steps, events, saved, in_memory: sessions.engine.committed }
 }
 
 type Clerks = Int where 2 <= it <= 6
@@ -533,7 +529,7 @@ test "clerks who each only add one case never deadlock, or share exclusive land"
     steps_taken[n] += 1
   }
 
-  run = run_steps(lines.filter_map(line => script.parse(line)))
+  run = play_script(lines.join("\n"))
   expect run.events.all(((_, event)) => event is not :deadlock(_))
   for parcel in 0..40 {
     found = run.saved.search(Range { index: :parcel, low: parcel, high: parcel })
