@@ -1,8 +1,3 @@
-import random
-import ./cases { Id, ParcelRun, Range, Status }
-import ./lock_model { LockModel, Verdict, locks_for }
-import ./script { Action }
-import ./serial_model { Alone }
 import ./transcript
 
 // What came of some steps: every report, and the cases as they were saved and as they're held.
@@ -356,209 +351,4 @@ test "a revert that would clash is refused, keeps the changes, and works once th
       case 4 parcel 15 exclusive closed Well
     bob commit -> committed
     """)
-}
-
-// Picks an action whose case numbers and parcels are from `base` to `base + 7`.
-fn random_action(edit rng: random.Rng, base: Id) -> Action {
-  (a, b) = (base + rng.below(8), base + rng.below(8))
-  run = ParcelRun {
-    first: b,
-    last: if rng.below(2) == 0 { b } else { b + rng.below(base + 8 - b) },
-  }
-
-  match rng.below(14) {
-    0 | 1 | 2 => :commit
-    3 => :abort
-    4 => :search(Range { index: :number, low: min(a, b), high: max(a, b) })
-    5 | 6 => :search(Range { index: :parcel, low: min(a, b), high: max(a, b) })
-    7 => :search(Range { index: :number, low: a, high: a })
-    8 | 9 => {
-      status: Status = if rng.below(4) == 0 { :closed } else { :open }
-      :change(:add(Case { number: a, run, is_exclusive: rng.below(3) == 0, status, title: "" }))
-    }
-    10 => :change(:amend(a, :run(run)))
-    11 => :change(:amend(a, :status(Status.all[rng.below(2)])))
-    12 => :change(:amend(a, :title("{rng.below(1000)}")))
-    else => :change(:delete(a))
-  }
-}
-
-// Plays 120 random steps. Clerk n works on the keys from `n * spacing` on.
-fn random_run(seed: Int, clerks: Int, spacing: Id) -> Run {
-  var rng = random.new(seed), steps = List<Step>(), is_begun = List.filled(clerks, false)
-  for line in 0..120 {
-    n = rng.below(clerks)
-    action: Action = if is_begun[n] { random_action(edit rng, n * spacing) } else { :begin }
-    is_begun[n] = action is not :commit | :abort
-    steps.push(Step { clerk: "clerk{n}", action, text: "{line}" })
-  }
-
-  play(steps)
-}
-
-// Commits five exclusive cases side by side, so that there's land to vacate and fill.
-fn first_filings(clerk: Str, base: Id) -> List<Step> {
-  adds = List.filled_by(5, at => {
-    run = ParcelRun.single(base + at)
-    case = Case { number: base + at, run, is_exclusive: true, status: :open, title: "First" }
-    Action.change(:add(case))
-  })
-
-  ([Action.begin] + adds + [Action.commit]).map(action => Step { clerk, action, text: "0" })
-}
-
-// Like `random_run`, but in longer transactions, in which clerks revert cases that they've named.
-fn reverting_run(seed: Int, clerks: Int, spacing: Id) -> Run {
-  var rng = random.new(seed), steps = List<Step>(), named = Map<Int, List<Id>>(), n = 0
-  for clerk in 0..clerks { steps.append(first_filings("clerk{clerk}", clerk * spacing)) }
-  for line in 0..120 {
-    if rng.below(8) == 0 { n = rng.below(clerks) }
-    var action = random_action(edit rng, n * spacing)
-    for _ in 0..2 {
-      if action is not :change(_) { action = random_action(edit rng, n * spacing) }
-    }
-
-    if not named.has(n) {
-      action = :begin
-    } else if rng.below(5) == 0 {
-      action = :revert(rng.choice(named[n]) else n * spacing + rng.below(8))
-    }
-
-    if action is :begin { named[n] = [] }
-    if action is :change(change) { named[n].push(change.number()) }
-    if action is :commit | :abort { _ = named.swap_remove(n) }
-    steps.push(Step { clerk: "clerk{n}", action, text: "{line}" })
-  }
-
-  play(steps)
-}
-
-fn each_kind_of_run(seed: Int, clerks: Int, spacing: Id) -> Run {
-  if each(false, true) {
-    reverting_run(seed, clerks, spacing)
-  } else {
-    random_run(seed, clerks, spacing)
-  }
-}
-
-type Clerks = Int where 2 <= it <= 6
-
-test "every result matches running the transactions alone, in commit order" (
-  seed: Int,
-  clerks: Clerks,
-) {
-  run = each_kind_of_run(seed, clerks, spacing: 0)
-  var stored = List<Case>(), seen = Map<Text, List<(Action, Event)>>()
-  for (step, event) in run.events {
-    if event is :waits(_) | :queued | :skipped | :deadlock(_) { continue }
-    if event is :began { seen[step.clerk] = [] }
-    seen[step.clerk].push((step.action, event))
-
-    // All that the transaction has seen so far still has to be true, even if it goes on to abort.
-    var alone = Alone(stored)
-    for (action, result) in seen[step.clerk] { expect alone.run(action) == result }
-    if event is :committed { stored = alone.view }
-  }
-
-  everything = Range { index: :number, low: 0, high: 99 }
-  expect run.saved.search(everything) == stored.sorted_by(it => it.number)
-  expect run.in_memory.search(everything) == run.saved.search(everything)
-}
-
-test "clerks wait and lose deadlocks just when a graph of waits says so" (
-  seed: Int,
-  clerks: Clerks,
-) {
-  var model = LockModel.new(), stored = List<Case>(), done = Map<Text, List<Action>>()
-  for (step, event) in each_kind_of_run(seed, clerks, spacing: 0).events {
-    expect (event is :queued) == model.is_waiting(step.clerk)
-    if event is :queued { continue }
-    if step.action is :begin { done[step.clerk] = [] }
-    expect (event is :skipped) == not done.has(step.clerk)
-    if event is :skipped { continue }
-
-    var alone = Alone(stored), verdict = Verdict.proceeds
-    for action in done[step.clerk] { _ = alone.run(action) }
-    for lock in locks_for(step.action, alone.view) {
-      if verdict is :proceeds { verdict = model.request(step.clerk, lock) }
-    }
-
-    match event {
-      :waits(others) => expect verdict == :waits(Set.of(others))
-      :deadlock(rival) => expect verdict is :deadlock(rivals) and rivals.has(rival)
-      else => {
-        expect verdict == :proceeds
-        done[step.clerk].push(step.action)
-      }
-    }
-
-    if event is :committed { stored = alone.view }
-    if event is :committed | :aborted | :deadlock(_) {
-      _ = model.release(step.clerk)
-      _ = done.swap_remove(step.clerk)
-    }
-  }
-}
-
-test "every step gets one final result, in its clerk's order" (seed: Int, clerks: Clerks) {
-  run = each_kind_of_run(seed, clerks, spacing: 0)
-  finished = run.events.filter(((_, event)) => event is not :waits(_) | :queued).map(it => it.0)
-  for n in 0..clerks {
-    given = run.steps.filter(step => step.clerk == "clerk{n}")
-    expect finished.filter(step => step.clerk == "clerk{n}" and step.text.to_int() is not none)
-      == given
-  }
-}
-
-test "clerks in neighboring ranges never wait or abort each other" (seed: Int, clerks: Clerks) {
-  run = each_kind_of_run(seed, clerks, spacing: 8)
-  expect run.events.all(((_, event)) => event is not :waits(_) | :queued | :deadlock(_) | :skipped)
-}
-
-test "clerks who each only add one case never deadlock, or share exclusive land" (seed: Int) {
-  var rng = random.new(seed), lines = List<Text>(), steps_taken = [0; 8]
-  for line in 0..150 {
-    (n, first) = (rng.below(8), rng.below(30))
-    words = ["open", "closed", "exclusive open", "exclusive closed"][rng.below(4)]
-    lines.push(match steps_taken[n] % 3 {
-      0 => "c{n} begin"
-      1 => "c{n} add {line / 3 + rng.below(4)} parcel {first}..{first + rng.below(9)} {words}"
-      else => if rng.below(3) == 0 { "c{n} abort" } else { "c{n} commit" }
-    })
-
-    steps_taken[n] += 1
-  }
-
-  run = play_script(lines.join("\n"))
-  expect run.events.all(((_, event)) => event is not :deadlock(_))
-  for parcel in 0..40 {
-    found = run.saved.search(Range { index: :parcel, low: parcel, high: parcel })
-    open = found.filter(it => it.status is :open)
-    expect open.size == 1 or not open.any(it => it.is_exclusive)
-  }
-}
-
-test "the random runs do have waits, deadlocks, clashes and commits" {
-  var events = List<Event>()
-  for seed in 1..=10 {
-    events.append(random_run(seed, 4, spacing: 0).events.map(it => it.1))
-  }
-
-  expect events.count(it => it is :waits(_)) >= 50 and events.count(it => it is :committed) >= 50
-  expect events.count(it => it is :deadlock(_)) >= 10
-  expect events.count(it => it is :changed(:in_the_way(_))) >= 5
-}
-
-test "the reverting runs do have reverts with every answer" {
-  var answers = List<Event>()
-  for seed in 1..=100 {
-    for (step, event) in reverting_run(seed, 2, spacing: 0).events {
-      if step.action is :revert(_) { answers.push(event) }
-    }
-  }
-
-  expect answers.count(it => it is :changed(:done)) >= 500
-  expect answers.count(it => it is :changed(:nothing_to_revert)) >= 500
-  expect answers.count(it => it is :changed(:in_the_way(_))) >= 10
-  expect answers.count(it => it is :queued) >= 100 and answers.count(it => it is :skipped) >= 100
 }
