@@ -8,26 +8,17 @@ import server/scenarios {
 import sim
 import system { FakeDisk, FakeEnv, FakeLog, FakeStdin }
 import unix { FakeStderr, Stderr }
+import ./end_to_end/helpers {
+  Condition, Opener, add_bakery, add_cases, bakery, empty_log, expect_run, failure, files_in,
+  first_cases, kept_file, listed, make_database, on_disk, plant_leftover, read_log, tear_empty_log,
+  tear_log, warning,
+}
 import ./log_format
 
 const two_clerks: [u8] = embed "../examples/two-clerks.txt"
 const exclusive_filings: [u8] = embed "../examples/exclusive.txt"
-const add_bakery = "ann begin\nann add 1 parcel 105 open Bakery\nann commit\n"
-const bakery = "case 1 parcel 105 open Bakery\n"
 
-fn with_tool(scene: fn()) { scenarios.run(main, autostart: false, scene) }
-
-fn listed() -> Text {
-  result = run_command("list db")
-  expect result.exit_code == 0 and result.stderr == ""
-  result.stdout
-}
-
-fn read_log() -> List<u8> { read_file_bytes("db/cases.log") else panic("there's no log") }
-
-fn failure(exit_code: Int, message: Str) -> CommandResult {
-  CommandResult { exit_code, stderr: "caselock: {message}\n" }
-}
+pub fn with_tool(scene: fn()) { scenarios.run(main, autostart: false, scene) }
 
 test "of two clerks who saw no case, only one files" with scenarios {
   with_tool(() => {
@@ -112,12 +103,6 @@ test "runs and exclusiveness outlast reopening, compaction and recovery" with sc
 
       """
   })
-}
-
-// Runs the steps in a transcript, and expects just that transcript.
-fn expect_run(expected: Str) {
-  result = run_command("run db", input: transcript.script_of(expected))
-  expect result == CommandResult { stdout: "{expected}\n" }
 }
 
 test "a revert takes back just one case's changes, if it has any" with scenarios {
@@ -401,7 +386,7 @@ test "a script that's a folder is refused before a database is made or recovered
     expect run_command("run new") == CommandResult {}
       and run_command("list new") == CommandResult {}
 
-    write_file("db/cases.log", "{empty_log}torn")
+    tear_empty_log("torn")
     expect run_command("run db scripts") == failure(2, "\"scripts\": it's a folder")
     stdout = "ann begin -> ok\nann add 1 parcel 105 open Bakery -> ok\nann commit -> committed\n"
     expect run_command("run db scripts/monday.txt")
@@ -504,24 +489,6 @@ test "a running script keeps others out, and a kill leaves only its commits" wit
   })
 }
 
-fn warning(size: Int, number: Int) -> Text {
-  "caselock: warning: dropped {size} bytes from the end of cases.log and kept them in "
-    + "cases.dropped.{number}; recent commits may be missing\n"
-}
-
-// Adds cases 1 to `count`, one in each transaction.
-fn add_cases(count: Int) -> Text {
-  var steps = ""
-  for n in 1..=count { steps.add("a begin\na add {n} parcel {n} open\na commit\n") }
-  steps
-}
-
-fn first_cases(count: Int) -> Text {
-  var lines = ""
-  for n in 1..=count { lines.add("case {n} parcel {n} open\n") }
-  lines
-}
-
 test "commits that are zeroed after a kill are reported, and their bytes kept" with scenarios {
   with_tool(() => {
     process = start_command("run db")
@@ -543,24 +510,22 @@ test "commits that are zeroed after a kill are reported, and their bytes kept" w
   })
 }
 
-const empty_log = "caselock log v1\nlog00513$\0\0\0\0\0\0\0QTEb"
-
 test "each recovery keeps a file of its own, and a refused log keeps none" with scenarios {
   with_tool(() => {
     write_file("db/cases.log", empty_log[..30])
     expect run_command("list db") == failure(3, "cases.log is damaged at byte 0")
 
-    write_file("db/cases.log", "{empty_log}torn")
+    tear_empty_log("torn")
     expect run_command("list db") == CommandResult { stderr: warning(4, 1) }
 
-    write_file("db/cases.log", "{empty_log}torn again")
+    tear_empty_log("torn again")
     stdout = "ann begin -> ok\nann add 1 parcel 105 open Bakery -> ok\nann commit -> committed\n"
     expect run_command("run db", input: add_bakery)
       == CommandResult { stdout, stderr: warning(10, 2) }
     write_file("db/cases.seal", "not a seal")
     expect listed() == bakery
 
-    write_file("db/cases.log", empty_log + "\0".repeat(20))
+    tear_empty_log("\0".repeat(20))
     write_file("db/cases.dropped.4", "d")
     expect run_command("compact db") == CommandResult { stderr: warning(20, 3) }
 
@@ -571,10 +536,7 @@ test "each recovery keeps a file of its own, and a refused log keeps none" with 
   })
 }
 
-type Opener = run | list | compact
 type KeptNumber = Int where 1 <= it <= 4
-
-fn kept_file(number: Int) -> List<u8>? { read_file_bytes("db/cases.dropped.{number}") }
 
 test "any command keeps and reports just what it drops, under the lowest unused number" (
   opener: Opener,
@@ -584,7 +546,7 @@ test "any command keeps and reports just what it drops, under the lowest unused 
 ) with scenarios {
   with_tool(() => {
     _ = run_command("run db", input: add_bakery)
-    write_file("db/cases.log", read_log() + tail)
+    tear_log(tail)
     if not has_seal { remove_file("db/cases.seal") }
 
     var expected = Map<Int, List<u8>>(), free = 1, stderr = ""
@@ -608,8 +570,8 @@ test "whatever fails, the log's end is still there, or was kept and reported" wi
   tail = "half of a frame".repeat(50)
   with_tool(() => {
     _ = run_command("run db", input: add_bakery)
-    torn = read_log() + tail.bytes
-    write_file("db/cases.log", torn)
+    tear_log(tail)
+    torn = read_log()
     result = simulate(() => run_command("list db"))
     for is_after_power_cut in [false, true] {
       if is_after_power_cut { power_loss() }
@@ -688,8 +650,8 @@ test "whatever fails, compaction loses nothing" with scenarios {
 test "whatever fails, recovery from a torn commit loses nothing" with scenarios {
   with_tool(() => {
     _ = run_command("run db", input: add_bakery)
-    torn = read_log() + "half of a frame".bytes
-    write_file("db/cases.log", torn)
+    tear_log("half of a frame")
+    torn = read_log()
     simulate(() => { _ = run_command("list db") })
 
     // If that recovery was interrupted, the next one finishes the job.
@@ -798,42 +760,20 @@ test "two processes at once act as if one ran after the other, or one is refused
   })
 }
 
-// Each file's name and contents.
-fn files_in(folder: Str) -> List<(Text, List<u8>)> {
-  main_host().run_function(() => {
-    io.list_names("./{folder}").map(name => (name, io.read("./{folder}/{name}"))) catch _ { [] }
-  })
-}
-
-fn on_disk(change: fn() fails io.Error) {
-  main_host().run_function(() => change() catch e { panic("the test's disk failed: {e}") })
-}
-
 fn is_locked(folder: Path) -> Bool {
   _ = io.lock(folder, 0s) catch e { return e.reason is :busy }
   false
-}
-
-type Condition = empty | sealed | torn
-
-// Gives a folder this case, unless it's to be empty, and what a killed save leaves behind.
-fn prepare(folder: Str, condition: Condition, number: Int) {
-  if condition is not :empty {
-    _ = run_command("run {folder}", input: "a begin\na add {number} parcel 0 open\na commit")
-  }
-
-  if condition is :torn {
-    write_file("{folder}/cases.log", (read_file_bytes("{folder}/cases.log") else []) + "torn".bytes)
-  }
-
-  write_file("{folder}/.cases.log.d87df7a3de5a79ea.saving~", "left over")
 }
 
 test "a script that can't be read at all changes nothing, whatever the reason" with scenarios {
   script = each("missing", "scripts", "scripts/", "link", "broken", "locked", "locked/x", "db", ".")
   condition = each(none, some(Condition.empty), some(Condition.sealed), some(Condition.torn))
   with_tool(() => {
-    if condition is some(it) { prepare("db", it, 7) }
+    if condition is some(it) {
+      make_database("db", it, 7)
+      plant_leftover("db")
+    }
+
     write_file("scripts/monday.txt", add_bakery)
     write_file("locked", add_bakery)
     on_disk(() => {
@@ -860,8 +800,10 @@ test "whenever a folder's name passes to another, a command keeps to just one" w
 
   (other_condition, is_link, operation) = (each(Condition.all), each(false, true), each(1..=120))
   with_tool(() => {
-    prepare(if is_link { "first" } else { "db" }, condition, 7)
-    prepare("second", other_condition, 8)
+    first_folder = if is_link { "first" } else { "db" }
+    make_database(first_folder, condition, 7)
+    make_database("second", other_condition, 8)
+    for folder in [first_folder, "second"] { plant_leftover(folder) }
     if is_link { on_disk(() => file_details.make_symlink("first", "db")) }
     (first, second) = (files_in("db"), files_in("second"))
 
@@ -954,7 +896,8 @@ test "at no moment does recovery let in anyone whom the log keeps out" with scen
   (opener, log_mode) = (each(Opener.all), each(0o600, 0o640, 0o604, 0o666))
   (umask, operation) = (each(0, 0o022), each(1..=120))
   with_tool(() => {
-    prepare("db", :torn, 7)
+    make_database("db", :torn, 7)
+    plant_leftover("db")
     write_file("db/cases.dropped.1", "kept earlier")
     on_disk(() => {
       file_details.chmod("db/cases.log", log_mode)
