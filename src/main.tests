@@ -9,9 +9,9 @@ import sim
 import system { FakeDisk, FakeEnv, FakeLog, FakeStdin }
 import unix { FakeStderr, Stderr }
 import ./end_to_end/helpers {
-  Condition, Opener, add_bakery, add_cases, bakery, empty_log, expect_run, failure, files_in,
-  first_cases, kept_file, listed, make_database, on_disk, plant_leftover, read_log, tear_empty_log,
-  tear_log, warning,
+  Condition, Opener, add_bakery, add_cases, bakery, bakery_added, empty_log, expect_run, failure,
+  files_in, first_cases, kept_file, listed, make_database, on_disk, plant_leftover, read_log,
+  tear_empty_log, tear_log, warning,
 }
 import ./log_format
 
@@ -330,43 +330,26 @@ test "a commit that only runs when the script has ended is saved" with scenarios
 test "a bad line stops the script, and only earlier commits are kept" with scenarios {
   (line, message) = each(
     ("bob search cases 2..1", "the range ends before it starts"),
+    ("bob change 1 parcel 120..100", "the range ends before it starts"),
+    ("bob revert 1..3", "expected a whole number from 0 to 9223372036854775807"),
+    (
+      "bob undo 1",
+      "expected a name, and then begin, read, search, add, change, delete, revert, commit or abort",
+    ),
     ("cyd commit", "this clerk hasn't begun a transaction"),
     ("cyd revert 1", "this clerk hasn't begun a transaction"),
   )
 
-  with_tool(() => {
-    result = run_command("run db", input: "{add_bakery}bob begin\nbob delete 1\n{line}\nbob commit")
-    expect result.exit_code == 1 and result.stderr == "caselock: line 6: {message}\n"
-    expect listed() == bakery
-  })
-}
-
-test "a backward run is a bad line" with scenarios {
-  input =
-    "ann begin\nann add 1 parcel 100..120 exclusive open\nann change 1 parcel 120..100\nann commit"
-  stdout = "ann begin -> ok\nann add 1 parcel 100..120 exclusive open -> ok\n"
-  with_tool(() => {
-    expect run_command("run db", input: input)
-      == CommandResult { ..failure(1, "line 3: the range ends before it starts"), stdout }
-    expect listed() == ""
-  })
-}
-
-test "a revert takes one case number, and an unknown step's message names it" with scenarios {
-  (line, message) = each(
-    ("ann revert 1..3", "expected a whole number from 0 to 9223372036854775807"),
-    (
-      "ann undo 1",
-      "expected a name, and then begin, read, search, add, change, delete, revert, commit or abort",
-    ),
+  // Bob has uncommitted work when the bad line comes, and Ann may have committed before that.
+  (stdout, line_number, kept) = each(
+    ("bob begin -> ok\nbob add 1 parcel 100..120 exclusive open -> ok\n", 3, ""),
+    (bakery_added + "bob begin -> ok\nbob delete 1 -> ok\n", 6, bakery),
   )
 
-  stdout = "ann begin -> ok\nann add 1 parcel 10 open Bakery -> ok\n"
   with_tool(() => {
-    expect run_command(
-      "run db",
-      input: "ann begin\nann add 1 parcel 10 open Bakery\n{line}\nann commit",
-    ) == CommandResult { ..failure(1, "line 3: {message}"), stdout }
+    result = run_command("run db", input: "{transcript.script_of(stdout)}\n{line}\nbob commit")
+    expect result == CommandResult { ..failure(1, "line {line_number}: {message}"), stdout }
+    expect listed() == kept
   })
 }
 
@@ -388,9 +371,8 @@ test "a script that's a folder is refused before a database is made or recovered
 
     tear_empty_log("torn")
     expect run_command("run db scripts") == failure(2, "\"scripts\": it's a folder")
-    stdout = "ann begin -> ok\nann add 1 parcel 105 open Bakery -> ok\nann commit -> committed\n"
     expect run_command("run db scripts/monday.txt")
-      == CommandResult { stdout, stderr: warning(4, 1) }
+      == CommandResult { stdout: bakery_added, stderr: warning(4, 1) }
   })
 }
 
@@ -519,9 +501,8 @@ test "each recovery keeps a file of its own, and a refused log keeps none" with 
     expect run_command("list db") == CommandResult { stderr: warning(4, 1) }
 
     tear_empty_log("torn again")
-    stdout = "ann begin -> ok\nann add 1 parcel 105 open Bakery -> ok\nann commit -> committed\n"
     expect run_command("run db", input: add_bakery)
-      == CommandResult { stdout, stderr: warning(10, 2) }
+      == CommandResult { stdout: bakery_added, stderr: warning(10, 2) }
     write_file("db/cases.seal", "not a seal")
     expect listed() == bakery
 

@@ -6,6 +6,10 @@ import /src/log_format
 import /src/transcript
 
 pub const add_bakery = "ann begin\nann add 1 parcel 105 open Bakery\nann commit\n"
+
+pub const bakery_added =
+  "ann begin -> ok\nann add 1 parcel 105 open Bakery -> ok\nann commit -> committed\n"
+
 pub const bakery = "case 1 parcel 105 open Bakery\n"
 
 // The commands, all of which open a database.
