@@ -1,24 +1,25 @@
 // These tests run the real main on a simulated machine.
 import codec
 import file_details
+import sim
 import server/scenarios {
   CommandResult, becomes_true, check_all_or_nothing, check_concurrent, main_host, power_loss,
   read_file_bytes, remove_file, run_command, start_command, write_file,
 }
-import sim
-import system { FakeDisk, FakeEnv, FakeLog, FakeStdin }
-import unix { FakeStderr, Stderr }
+import ./log_format
 import ./end_to_end/helpers {
   Condition, Opener, add_bakery, add_cases, bakery, bakery_added, empty_log, expect_run, failure,
   files_in, first_cases, kept_file, listed, make_database, on_disk, plant_leftover, read_log,
   tear_empty_log, tear_log, warning,
 }
-import ./log_format
 
 const two_clerks: [u8] = embed "../examples/two-clerks.txt"
 const exclusive_filings: [u8] = embed "../examples/exclusive.txt"
 
 pub fn with_tool(scene: fn()) { scenarios.run(main, autostart: false, scene) }
+
+// For a test that provides the ports itself.
+pub fn call_main() -> u8 { main() }
 
 test "of two clerks who saw no case, only one files" with scenarios {
   with_tool(() => {
@@ -905,70 +906,4 @@ test "at no moment does recovery let in anyone whom the log keeps out" with scen
       expect access == 0 or (name.contains("cases.log") and access == log_mode & 0o077)
     }
   })
-}
-
-// A buffered standard output, on a disk that has room for this many lines.
-shared type SmallOutput { room: Size, printed: List<Text> = [], written: List<Text> = [] }
-
-SmallOutput is Console {
-  fn print(edit self, line: Str) { @printed.push(line) }
-  fn line(edit self, _line: LogLine) { panic("only Console.print is used") }
-}
-
-SmallOutput is Stdout {
-  fn flush(edit self) -> Stdout.flush {
-    @written = copy @printed.first_items(@room)
-    if @printed.size <= @room { :done } else { :failed(:full) }
-  }
-
-  fn write(edit self, _data: [u8]) { panic("only Console.print is used") }
-  fn write_unbuffered(edit self, _data: [u8], _more_ms: Int) -> Stdout.write_unbuffered {
-    panic("only Console.print is used")
-  }
-}
-
-test "wherever output fails, a run stops at the first commit that it can't acknowledge"
-    with Console, Stdout = SmallOutput { room: 0 },
-      Log = FakeLog.new(),
-      Stderr = FakeStderr.new(),
-      Fs, Disk, FileInfo, FileControl = FakeDisk.new(),
-      Stdin = FakeStdin.new(""),
-      Env = FakeEnv { arguments: ["run", "db", "script"], trusts_arguments: true } {
-  // The commits run at once, or are queued until Bob aborts, or until the script ends.
-  steps = each(
-    add_cases(3),
-    "bob begin\nbob read 1\n{add_cases(3)}bob abort",
-    "bob begin\nbob read 1\n{add_cases(3)}",
-  )
-
-  io.save("script", steps)
-  Stdout.room = each(0..=20)
-  exit_code = main()
-
-  acknowledged = Stdout.written.count(line => line == "a commit -> committed")
-  if acknowledged == 3 {
-    expect exit_code == 0 and Log.lines.is_empty()
-  } else {
-    expect exit_code == 101 and Stdout.printed.last() == "a commit -> committed"
-    expect Log.lines
-      == ["caselock: stopped because output was lost: standard output: the disk is full"]
-  }
-
-  var saved = ""
-  (_, committed) = journal.open("db", may_create: false)
-  committed.each(case => saved.add("{transcript.case_line(case)}\n"))
-  expect saved == first_cases(min(acknowledged + 1, 3))
-}
-
-test "lost output is still reported if the log can't be sealed afterward"
-    with Console, Stdout = SmallOutput { room: 0 },
-      Log = FakeLog.new(),
-      Stderr = FakeStderr.new(),
-      Fs, Disk, FileInfo, FileControl = FakeDisk.new(),
-      Stdin = FakeStdin.new(""),
-      Env = FakeEnv { arguments: ["run", "db", "script"], trusts_arguments: true } {
-  io.save("script", add_cases(3))
-  Fs.free_bytes = 90  // That holds a log with one commit.
-  expect main() == 101
-  expect io.list_names("db") == ["cases.log"]
 }
