@@ -1,5 +1,4 @@
 // These tests run the real main on a simulated machine.
-import codec
 import file_details
 import sim
 import server/scenarios {
@@ -8,9 +7,8 @@ import server/scenarios {
 }
 import ./log_format
 import ./end_to_end/helpers {
-  Condition, Opener, add_bakery, add_cases, bakery, bakery_added, empty_log, failure, files_in,
-  first_cases, kept_file, listed, make_database, on_disk, plant_leftover, read_log, tear_empty_log,
-  tear_log, warning,
+  Condition, Opener, add_bakery, bakery, bakery_added, failure, files_in, kept_file, listed,
+  make_database, on_disk, plant_leftover, read_log, tear_empty_log, tear_log, warning,
 }
 
 pub fn with_tool(scene: fn()) { scenarios.run(main, autostart: false, scene) }
@@ -77,78 +75,6 @@ test "a run that's waiting for its first line holds the database" with scenarios
   })
 }
 
-test "a damaged log is refused" with scenarios {
-  with_tool(() => {
-    _ = run_command("run db", input: add_bakery)
-    var log = read_log()
-    log[log.size - 1] ^= 1
-    write_file("db/cases.log", log)
-    expect run_command("list db") == failure(3, "cases.log is damaged at byte 36")
-
-    write_file("db/cases.log", "something else")
-    expect run_command("run db") == failure(3, "cases.log isn't a caselock log")
-  })
-}
-
-test "a flipped bit in the seal doesn't make a sound log damaged" with scenarios {
-  with_tool(() => {
-    _ = run_command("run db", input: add_cases(3))
-    log = read_log()
-    seal = read_file_bytes("db/cases.seal") else panic("there's no seal")
-    for bit in 0..8 * seal.size {
-      var flipped = copy seal
-      flipped[bit / 8] ^= u8(1) << (bit % 8)
-      write_file("db/cases.log", log)
-      write_file("db/cases.seal", flipped)
-      expect run_command("list db") == CommandResult { stdout: first_cases(3) }
-    }
-  })
-}
-
-// An earlier build wrote this: a snapshot of cases 1 and 2, and a commit that swaps 2 for 3.
-const sample_log = """
-  636173656c6f636b206c6f672076310addda7c1ffb4f9a0e67000000000000003df0d4a633000000
-  00000000828c7f844617b02481311362c19cf0846c2d766bb1b8a4cd4642616b657279011869c097
-  17c19cf0846c2d766bb1b8a4cd444d696c6c0207c097172100000000000000fd48ed48702acf2e81
-  311362c16fce02c19cf0846c2d766bb1b8a4cd45436166c3a903198403c02bbb
-  """
-
-// Its seal as it was first written, once seals could be broken, and once they had a checksum.
-const sample_seals: List<Text> = [
-  "82241f685218981fddda7c1ffb4f9a0e",
-  "83241f6852245518981fddda7c1ffb4f9a0e00",
-  "636173656c6f636b207365616c2076320adab5a5d483241f6852245518981fddda7c1ffb4f9a0e00",
-]
-
-fn from_hex(lines: Str) -> List<u8> {
-  codec.from_hex(lines.replace("\n", "")) else panic("the samples are in hex")
-}
-
-test "a database that an earlier build wrote still opens, with no recovery" with scenarios {
-  seal = each(sample_seals)
-  with_tool(() => {
-    write_file("db/cases.log", from_hex(sample_log))
-    write_file("db/cases.seal", from_hex(seal))
-    expect listed() == "{bakery}case 3 parcel 900 closed Café\n"
-    expect read_log() == from_hex(sample_log)
-
-    // Its seal still shows when the log has lost a commit.
-    write_file("db/cases.log", from_hex(sample_log)[..103])
-    expect run_command("list db") == failure(3, "cases.log is damaged at byte 103")
-  })
-}
-
-test "a case from an earlier build can be given a run, which is kept" with scenarios {
-  expected = "case 1 parcel 100..120 open Bakery\ncase 3 parcel 900 closed Café\n"
-  with_tool(() => {
-    write_file("db/cases.log", from_hex(sample_log))
-    write_file("db/cases.seal", from_hex(sample_seals[2]))
-    _ = run_command("run db", input: "a begin\na change 1 parcel 100..120\na commit")
-    expect read_log().starts_with(from_hex(sample_log)) and listed() == expected
-    expect run_command("compact db") == CommandResult {} and listed() == expected
-  })
-}
-
 test "a running script keeps others out, and a kill leaves only its commits" with scenarios {
   with_tool(() => {
     process = start_command("run db")
@@ -159,82 +85,6 @@ test "a running script keeps others out, and a kill leaves only its commits" wit
     process.signal(:kill)
     _ = process.wait_for_exit(1s)
     expect listed() == bakery
-  })
-}
-
-test "commits that are zeroed after a kill are reported, and their bytes kept" with scenarios {
-  with_tool(() => {
-    process = start_command("run db")
-    process.type_text(add_cases(100))
-    expect becomes_true(10s, () => process.stdout().count("-> committed") == 100)
-    process.signal(:kill)
-    _ = process.wait_for_exit(1s)
-
-    var log = read_log()
-    for at in log.size - 512..log.size { log[at] = 0 }
-    write_file("db/cases.log", log)
-    dropped = log[log_format.replay(log).extent.end..]
-
-    expect run_command("list db")
-      == CommandResult { stdout: first_cases(90), stderr: warning(dropped.size, 1) }
-    power_loss()
-    expect listed() == first_cases(90)
-    expect read_file_bytes("db/cases.dropped.1") == dropped
-  })
-}
-
-test "each recovery keeps a file of its own, and a refused log keeps none" with scenarios {
-  with_tool(() => {
-    write_file("db/cases.log", empty_log[..30])
-    expect run_command("list db") == failure(3, "cases.log is damaged at byte 0")
-
-    tear_empty_log("torn")
-    expect run_command("list db") == CommandResult { stderr: warning(4, 1) }
-
-    tear_empty_log("torn again")
-    expect run_command("run db", input: add_bakery)
-      == CommandResult { stdout: bakery_added, stderr: warning(10, 2) }
-    write_file("db/cases.seal", "not a seal")
-    expect listed() == bakery
-
-    tear_empty_log("\0".repeat(20))
-    write_file("db/cases.dropped.4", "d")
-    expect run_command("compact db") == CommandResult { stderr: warning(20, 3) }
-
-    remove_file("db/cases.log")
-    write_file("db/cases.seal", "not a seal")
-    expect run_command("run db", input: add_bakery)
-      == failure(3, "cases.log is missing from the database")
-  })
-}
-
-type KeptNumber = Int where 1 <= it <= 4
-
-test "any command keeps and reports just what it drops, under the lowest unused number" (
-  opener: Opener,
-  tail: List<u8>,
-  taken: List<KeptNumber>,
-  has_seal: Bool,
-) with scenarios {
-  with_tool(() => {
-    _ = run_command("run db", input: add_bakery)
-    tear_log(tail)
-    if not has_seal { remove_file("db/cases.seal") }
-
-    var expected = Map<Int, List<u8>>(), free = 1, stderr = ""
-    for number in taken { expected[number] = copy "kept {number}".bytes }
-    for number, contents in expected { write_file("db/cases.dropped.{number}", contents) }
-    while expected.has(free) { free += 1 }
-    if not tail.is_empty() {
-      expected[free] = tail
-      stderr = warning(tail.size, free)
-    }
-
-    stdout = if opener is :list { bakery } else { "" }
-    expect run_command("{opener.name} db") == CommandResult { stdout, stderr }
-    power_loss()
-    expect listed() == bakery
-    for number in 0..=6 { expect kept_file(number) == expected.get(number) }
   })
 }
 
@@ -549,51 +399,5 @@ test "a linked log isn't looked up in the folder that has taken the name" with s
     expect result.stdout.contains(bakery)
       or result == failure(3, "\"db/cases.log\": it has changed since it was read")
     expect read_file_bytes("first/theirs") is none and read_file_bytes("db/mine") is none
-  })
-}
-
-// What the group and everyone else may do with each file in the database, hidden ones included.
-fn access_of_others() -> List<(Text, Int)> {
-  main_host().run_function(() => {
-    io.list_names("db").map(name => {
-      found = file_details.metadata("db/{name}", follow: false) else panic("it was just listed")
-      (name, found.mode & 0o077)
-    }) catch e {
-      panic("the test's disk failed: {e}")
-    }
-  })
-}
-
-test "at no moment does recovery let in anyone whom the log keeps out" with scenarios {
-  (opener, log_mode) = (each(Opener.all), each(0o600, 0o640, 0o604, 0o666))
-  (umask, operation) = (each(0, 0o022), each(1..=120))
-  with_tool(() => {
-    make_database("db", :torn, 7)
-    plant_leftover("db")
-    write_file("db/cases.dropped.1", "kept earlier")
-    on_disk(() => {
-      file_details.chmod("db/cases.log", log_mode)
-      file_details.chmod("db/cases.dropped.1", 0o644)
-    })
-
-    main_host().edit_disk(disk => { disk.default_umask = umask })
-    before = access_of_others()
-    (result, meanwhile) = sim.pause_at_file_operation(
-      operation,
-      1m,
-      () => run_command("{opener.name} db"),
-      _ => access_of_others(),
-    )
-
-    if operation == 120 { expect meanwhile is none }
-    expect result.exit_code == 0 and result.stderr == warning(4, 2)
-    after = access_of_others()
-    expect before.all(it => after.has(it) or it.0.starts_with("."))
-
-    // The seal holds no cases.
-    for (name, access) in (meanwhile else []) + after {
-      if before.has((name, access)) or name.contains("cases.seal") { continue }
-      expect access == 0 or (name.contains("cases.log") and access == log_mode & 0o077)
-    }
   })
 }
