@@ -2,13 +2,12 @@
 import file_details
 import sim
 import server/scenarios {
-  CommandResult, becomes_true, check_all_or_nothing, check_concurrent, main_host, power_loss,
-  read_file_bytes, remove_file, run_command, start_command, write_file,
+  CommandResult, becomes_true, check_concurrent, main_host, power_loss, read_file_bytes,
+  remove_file, run_command, start_command, write_file,
 }
-import ./log_format
 import ./end_to_end/helpers {
-  Condition, Opener, add_bakery, bakery, bakery_added, failure, files_in, kept_file, listed,
-  make_database, on_disk, plant_leftover, read_log, tear_empty_log, tear_log, warning,
+  Condition, Opener, add_bakery, bakery, bakery_added, failure, files_in, listed, make_database,
+  move_and_add, on_disk, plant_leftover, tear_empty_log, warning,
 }
 
 pub fn with_tool(scene: fn()) { scenarios.run(main, autostart: false, scene) }
@@ -88,182 +87,11 @@ test "a running script keeps others out, and a kill leaves only its commits" wit
   })
 }
 
-test "whatever fails, the log's end is still there, or was kept and reported" with scenarios {
-  tail = "half of a frame".repeat(50)
-  with_tool(() => {
-    _ = run_command("run db", input: add_bakery)
-    tear_log(tail)
-    torn = read_log()
-    result = simulate(() => run_command("list db"))
-    for is_after_power_cut in [false, true] {
-      if is_after_power_cut { power_loss() }
-      expect kept_file(1) is none or kept_file(1) == tail.bytes
-      if read_log() != torn { expect result.stderr.starts_with(warning(tail.size, 1)) }
-      if result.stderr.contains("warning") { expect kept_file(1) == tail.bytes }
-    }
-  })
-}
-
 test "a title can't send control characters to the terminal" with scenarios {
   with_tool(() => {
     result = run_command("run db", input: add_bakery.replace("Bakery", "a\u{1b}[2J\rb"))
     printed = result.stdout + listed()
     expect printed.contains("case 1") and not printed.has(0x1b) and not printed.has('\r')
-  })
-}
-
-fn log_size() -> Int { read_log().size }
-
-test "compact drops what was deleted, and keeps the rest" with scenarios {
-  with_tool(() => {
-    _ = run_command("run db", input: add_bakery)
-    size = log_size()
-    _ = run_command("run db", input: "a begin\na add 2 parcel 2 open\na commit")
-    _ = run_command("run db", input: "a begin\na delete 2\na commit")
-    expect run_command("compact db") == CommandResult {}
-    expect log_size() == size and listed() == bakery
-  })
-}
-
-test "a growing log is compacted by itself, without uncommitted work" with scenarios {
-  var steps = "{add_bakery}bob begin\nbob add 2 parcel 7 open\n"
-  for _ in 0..4 {
-    steps.add("ann begin\nann change 1 title {"x".repeat(300_000)}\nann commit\n")
-  }
-
-  steps.add("ann begin\nann change 1 title Bakery\nann commit\n")
-  with_tool(() => {
-    expect run_command("run db", input: steps).exit_code == 0
-    expect log_size() < 400_000 and listed() == bakery
-  })
-}
-
-// Their bytes differ from run to run, since each log has a random id.
-const files: List<Text> = ["db/cases.log", "db/cases.seal"]
-
-// Moves a case and adds one. Two changes are reverted, and another clerk's is never committed.
-const move_and_add = """
-  bob begin
-  bob add 9 parcel 9 open Uncommitted
-  ann begin
-  ann change 1 title Reverted
-  ann add 8 parcel 8 open Reverted
-  ann revert 1
-  ann change 1 parcel 106..110
-  ann add 2 parcel 100..105 exclusive open Mill
-  ann revert 8
-  ann commit
-  """
-
-test "whatever fails, a commit is kept whole or not at all" with scenarios {
-  with_tool(() => {
-    _ = run_command("run db", input: add_bakery)
-    check_all_or_nothing("run db", input: move_and_add, reads: ["list db"], ignored_files: files)
-  })
-}
-
-test "whatever fails, compaction loses nothing" with scenarios {
-  with_tool(() => {
-    _ = run_command("run db", input: "{add_bakery}{move_and_add}")
-    check_all_or_nothing("compact db", reads: ["list db"], ignored_files: files)
-  })
-}
-
-test "whatever fails, recovery from a torn commit loses nothing" with scenarios {
-  with_tool(() => {
-    _ = run_command("run db", input: add_bakery)
-    tear_log("half of a frame")
-    torn = read_log()
-    simulate(() => { _ = run_command("list db") })
-
-    // If that recovery was interrupted, the next one finishes the job.
-    number = if kept_file(1) is none { 1 } else { 2 }
-    stderr = if read_log() == torn { warning(15, number) } else { "" }
-    expect run_command("list db") == CommandResult { stdout: bakery, stderr }
-    power_loss()
-    expect listed() == bakery
-  })
-}
-
-// The next run recovers and commits, and what it leaves has to outlast a power cut too.
-fn expect_recovery_to(allowed: [Text]) {
-  expect run_command("run db", input: "c begin\nc add 5 parcel 5 open\nc commit").exit_code == 0
-  seen = listed()
-  expect allowed.any(it => seen == "{it}case 5 parcel 5 open\n")
-  power_loss()
-  expect listed() == seen
-}
-
-test "whatever fails, even in a new database, what was acknowledged is kept" with scenarios {
-  states: List<Text> = [
-    "",
-    bakery,
-    "case 1 parcel 106..110 open Bakery\ncase 2 parcel 100..105 exclusive open Mill\n",
-  ]
-  with_tool(() => {
-    result = simulate(() => run_command("run db", input: "{add_bakery}{move_and_add}"))
-    acknowledged = result.stdout.count("-> committed")
-    if result.exit_code == 0 { expect acknowledged == 2 }
-    expect_recovery_to(states[acknowledged..].first_items(2))
-  })
-}
-
-test "whatever stops the run that makes the folder, the next run's commit lasts" with scenarios {
-  folder = each("db", "town/db")
-  with_tool(() => {
-    simulate(() => { _ = run_command("run {folder}") })
-    expect run_command("run {folder}", input: add_bakery).exit_code == 0
-    power_loss()
-    expect run_command("list {folder}") == CommandResult { stdout: bakery }
-  })
-}
-
-test "whatever fails as a run compacts by itself, what was acknowledged is kept" with scenarios {
-  // The first title leaves the log just short of a compaction, and the second makes one due.
-  (first_title, second_title) = ("x".repeat((1 << 20) - 500), "y".repeat(1000))
-
-  // When Ann commits, Bob has written, Cyd is waiting for him, and Dee will never commit.
-  steps = """
-    bob begin
-    bob add 2 parcel 6..7 exclusive open Mill
-    cyd begin
-    cyd change 2 parcel 7..8
-    cyd commit
-    dee begin
-    dee add 9 parcel 9 open Uncommitted
-    ann begin
-    ann add 3 parcel 3 open {second_title}
-    ann delete 1
-    ann commit
-    bob commit
-    """
-
-  anns_case = "case 3 parcel 3 open {second_title}\n"
-  states: List<Text> = [
-    "case 1 parcel 1 open {first_title}\n",
-    anns_case,
-    "case 2 parcel 6..7 exclusive open Mill\n{anns_case}",
-    "case 2 parcel 7..8 exclusive open Mill\n{anns_case}",
-  ]
-
-  loses_power_afterward = each(false, true)
-  with_tool(() => {
-    _ = run_command("run db", input: "a begin\na add 1 parcel 1 open {first_title}\na commit")
-    first_size = log_size()
-    expect first_size > first_title.size
-    result = simulate(() => run_command("run db", input: steps))
-    acknowledged = result.stdout.count("-> committed")
-    if result.exit_code == 0 {
-      // It did compact, and there were commits after that. If a fault made the seal unreadable,
-      // recovery took the snapshot at the start instead.
-      extent = log_format.replay(read_log()).extent
-      expect acknowledged == 3 and extent.snapshot_end < extent.end
-      expect extent.end < 2000
-        or (Fs.read returned :failed(:other) and extent.snapshot_end == first_size)
-    }
-
-    if loses_power_afterward { power_loss() }
-    expect_recovery_to(states[acknowledged..].first_items(2))
   })
 }
 

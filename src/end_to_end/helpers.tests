@@ -12,6 +12,20 @@ pub const bakery_added =
 
 pub const bakery = "case 1 parcel 105 open Bakery\n"
 
+// Moves a case and adds one. Two changes are reverted, and another clerk's is never committed.
+pub const move_and_add = """
+  bob begin
+  bob add 9 parcel 9 open Uncommitted
+  ann begin
+  ann change 1 title Reverted
+  ann add 8 parcel 8 open Reverted
+  ann revert 1
+  ann change 1 parcel 106..110
+  ann add 2 parcel 100..105 exclusive open Mill
+  ann revert 8
+  ann commit
+  """
+
 // The commands, all of which open a database.
 pub type Opener = run | list | compact
 
