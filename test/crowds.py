@@ -1,12 +1,12 @@
 #!/usr/bin/env python3
 """Checks that a crowd of waiting clerks doesn't make the steps of those who can run slow."""
-import os
 import random
 import resource
 import subprocess
 import tempfile
 
-PROGRAM = os.environ["PROGRAM"]
+from program import PROGRAM
+
 CLERKS = 600
 MAX_RATIO = 5
 

@@ -5,7 +5,8 @@ import random
 import subprocess
 import time
 
-PROGRAM = os.environ["PROGRAM"]
+from program import PROGRAM, run
+
 PADDING = "x" * 4000  # Long titles make the log compact often.
 rng = random.Random(1)
 
@@ -22,11 +23,6 @@ def transaction(n):
 def state_after(n):
     counter = [f"case 0 parcel {n + 1}..{n + 5} exclusive open {PADDING}"]
     return counter + [f"case {i} parcel {i} open" for i in range(1, n + 1)]
-
-
-def run(*arguments, script=""):
-    command = [PROGRAM, *arguments]
-    return subprocess.run(command, input=script, text=True, stdout=subprocess.PIPE, check=True).stdout
 
 
 def run_and_kill(seconds, *arguments):

@@ -6,12 +6,7 @@ import subprocess
 import tempfile
 from pathlib import Path
 
-PROGRAM = os.environ["PROGRAM"]
-
-
-def run(*arguments, script=""):
-    command = [PROGRAM, *arguments]
-    return subprocess.run(command, input=script, text=True, stdout=subprocess.PIPE, check=True).stdout
+from program import PROGRAM, run
 
 
 def add(number):

@@ -1,34 +1,29 @@
 #!/usr/bin/env python3
-"""Checks that steps among a million cases don't go through those that they don't print."""
-import os
-import subprocess
-import time
+"""Checks that steps among a million overlapping cases only go through those that they print."""
+from program import timed_run
 
-PROGRAM = os.environ["PROGRAM"]
 CASES = 1_000_000
 STEPS = 50_000  # Going through every case this many times would outlast the time limit.
 WIDEST = f"0..{2**63 - 1}"
 
 
-def run(title, folder, steps):
+def answers_to(title, folder, steps):
     """Runs the steps as one transaction, and returns their answers."""
-    script = "".join(f"a {step}\n" for step in ["begin", *steps, "commit"])
-    start = time.monotonic()
-    output = subprocess.check_output([PROGRAM, "run", folder], input=script, text=True, timeout=120)
-    print(f"{title}: {time.monotonic() - start:.1f} s")
+    lines = [f"a {step}" for step in ["begin", *steps, "commit"]]
+    output = timed_run(title, "run", folder, lines=lines)
     return [line.split(" -> ")[1] for line in output.splitlines() if " -> " in line][1:-1]
 
 
 def file_all(title, folder, cases):
     steps = [f"add {number} parcel {case}" for number, case in enumerate(cases)]
-    assert run(title, folder, steps) == ["ok"] * len(steps)
+    assert answers_to(title, folder, steps) == ["ok"] * len(steps)
 
 
 def repeat(title, folder, answers):
     """Each time, the steps get a new case number, and the parcels of one more case."""
     keys = [{"new": 2 * CASES + i, "taken": i * 60, "free": i * 60 + 2} for i in range(STEPS)]
     steps = [step.format(**key) for key in keys for step in answers]
-    assert run(title, folder, steps) == list(answers.values()) * STEPS
+    assert answers_to(title, folder, steps) == list(answers.values()) * STEPS
 
 
 small = [f"{i * 3}..{i * 3 + i % 2} open" for i in range(CASES)]
@@ -52,5 +47,6 @@ repeat("steps beside and over them", "piles", {
 })
 
 deletes, reverts = ([f"{word} {number}" for number in range(CASES)] for word in ["delete", "revert"])
-answers = run("both piles deleted and reverted", "piles", deletes + reverts + ["search parcels 100"])
+steps = deletes + reverts + ["search parcels 100"]
+answers = answers_to("both piles deleted and reverted", "piles", steps)
 assert answers == ["ok"] * (2 * CASES) + [f"found {CASES // 2}"]
