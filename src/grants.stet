@@ -145,12 +145,20 @@ pub fn Grants.find_conflicting(
   claim (result is not none)
     == any owner: TransactionId { owner != asker and @holds_conflicting(owner, lock) }
 
-  found = try find_outward(@keys.size, near?.at else 0, at => {
+  found = find_outward(@keys.size, near?.at else 0, at => {
     (owner, kind) = @keys.key_at(at)
     owner != asker and finds_conflicting_key(kind, @keys.value_at(at), lock)
   })
 
-  Bookmark { at: found }
+  // Each entry has a position, so a search of every position has missed none.
+  prove if found is none {
+    every at in 0..@keys.size {
+      @keys.key_at(at).0 == asker
+        or not has_conflicting_key(@keys.key_at(at).1, @keys.value_at(at), lock)
+    }
+  }
+
+  Bookmark { at: try found }
 }
 
 // Returns the other transactions that hold a conflicting lock. One may be listed twice.

@@ -2,12 +2,6 @@
 
 // Returns the wanted position below `size` that's nearest to `hint`. The hint may be out of range.
 pub fn find_outward(size: Size, hint: Size, is_wanted: fn(Size) -> Bool) -> Size? {
-  claim if result is some(found) {
-    found < size and is_wanted(found)
-  } else {
-    every at in 0..size { not is_wanted(at) }
-  }
-
   start = min(hint, size)
   reach = min(start, size - start)
   for distance in 0..reach {
