@@ -1,5 +1,5 @@
-// A plain model of who proceeds, waits or loses a deadlock, written from NOTES.md. It keeps a graph
-// of who waits for whom, and shares no code with the lock manager.
+// A plain model of who proceeds, waits or loses a deadlock, written from README.md and NOTES.md. It
+// keeps a graph of who waits for whom, and shares no code with the lock manager.
 import ./cases { Case, Id, Range }
 import ./grants { Kind, Lock }
 import ./script { Action }
